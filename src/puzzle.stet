@@ -1,0 +1,96 @@
+// The solution, and the entries that its black squares divide it into.
+import ./grid { Grid, Square }
+import ./problem { Problem }
+
+pub table Direction | title: Str | initial: Str {
+  across            | "Across"   | "A"
+  down              | "Down"     | "D"
+}
+
+pub data Entry { number: Size, direction: Direction, positions: List<Size> }
+
+// A short name, such as 17A.
+pub fn Entry.label(self) -> Text { "{@number}{@direction.initial}" }
+
+// A full name, such as 17-Across.
+pub fn Entry.title(self) -> Text { "{@number}-{@direction.title}" }
+
+// Returns what a grid has in this entry's squares.
+pub fn Entry.word_in(self, grid: Grid) -> List<Square> {
+  @positions.map(position => grid.squares[position])
+}
+
+// An index into `Puzzle.entries`.
+pub type EntryId = Size
+
+pub type Puzzle {
+  pub readonly solution: Grid,
+  // The across entries by number, and then the down ones.
+  pub readonly entries: List<Entry>,
+  // For each position, the entries that run through it.
+  pub readonly entries_at: List<List<EntryId>>,
+}
+
+pub fn Puzzle.new(take solution: Grid) -> Puzzle {
+  if solution.squares.find(:blank) is some(position) {
+    fail Problem { message: "{solution.place(position)}: a solution can't have a blank square" }
+  }
+
+  entries = number_entries(solution)
+  if entries.is_empty() {
+    fail Problem { message: "it has no entry of two or more squares" }
+  }
+
+  entries_at = index_by_position(entries, solution.squares.size)
+  Puzzle { solution, entries, entries_at }
+}
+
+// Returns the positions from `start` up to the next black square or the edge.
+fn run_from(grid: Grid, start: Size, direction: Direction) -> List<Size> {
+  (step, end) = match direction {
+    :across => (1, (grid.row_of(start) + 1) * grid.width)
+    :down => (grid.width, grid.squares.size)
+  }
+
+  var positions = List<Size>(), position: Int = start
+  while position < end and grid.squares[position] is not :black {
+    positions.push(position)
+    position += step
+  }
+
+  positions
+}
+
+fn follows_white_square(grid: Grid, position: Size, direction: Direction) -> Bool {
+  match direction {
+    :across => grid.column_of(position) > 0 and grid.squares[position - 1] is not :black
+    :down => position >= grid.width and grid.squares[position - grid.width] is not :black
+  }
+}
+
+// An entry is a whole run of two or more white squares. Each square that starts one takes the next
+// number, in reading order.
+fn number_entries(grid: Grid) -> List<Entry> {
+  var entries = List<Entry>(), number: Size = 1
+  for start in 0..grid.squares.size {
+    count_before = entries.size
+    for direction in Direction.all {
+      if follows_white_square(grid, start, direction) { continue }
+      positions = run_from(grid, start, direction)
+      if positions.size >= 2 { entries.push(Entry { number, direction, positions }) }
+    }
+
+    if entries.size > count_before { number += 1 }
+  }
+
+  entries.sorted_by(entry => Int(entry.direction))
+}
+
+fn index_by_position(entries: [Entry], square_count: Size) -> List<List<EntryId>> {
+  var entries_at = List.filled(square_count, List<EntryId>())
+  for id, entry in entries {
+    for position in entry.positions { entries_at[position].push(id) }
+  }
+
+  entries_at
+}
