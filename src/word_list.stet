@@ -1,0 +1,33 @@
+// The words that the judges accept.
+import unicode
+import ./grid { Square, capital, spell }
+
+// Each word is spelled as it would be in a grid.
+pub type WordList { pub readonly spellings: Set<Text> }
+
+// Reads a word or a phrase from each line. A line that begins with # is a comment, and what follows
+// a semicolon or a tab is a score, as in constructors' lists.
+pub fn WordList.parse(text: Str) -> WordList {
+  var spellings = Set<Text>()
+  for untrimmed in text.lines() {
+    line = untrimmed.trim()
+    if line.starts_with("#") { continue }
+    spelling = grid_spelling(line.cut(';').0.cut('\t').0)
+    if not spelling.is_empty() { spellings.add(spelling) }
+  }
+
+  WordList { spellings }
+}
+
+fn grid_spelling(phrase: Str) -> Text {
+  var spelling = ""
+  for char in unicode.nfc(phrase).chars {
+    if capital(char) is some(letter) { spelling.push_char(letter) }
+  }
+
+  spelling
+}
+
+pub fn WordList.has(self, word: [Square]) -> Bool {
+  not word.has(:blank) and @spellings.has(spell(word))
+}

@@ -1,0 +1,23 @@
+import ./grid { Grid }
+
+fn is_listed(word: Str, list: Str) -> Bool { WordList.parse(list).has(Grid.parse(word).squares) }
+
+test is_listed {
+  "CAT", "dog\r\nCat\r\n" => true
+  "CAT", "cats\nca\nscat" => false
+  "ATON", "a ton"         => true
+  "ONEIL", "O'Neil"       => true
+  "R2D2", "R2-D2"         => true
+  "CAT", "CAT;50"         => true
+  "CAT", "\tcat\t50"      => true
+  "CAT50", "CAT;50"       => false
+  "CAT", "# cat"          => false
+  "AÑO", "an\u{303}o"     => true
+  "ANO", "año"            => false
+}
+
+test "a word with a blank is never listed" { expect not is_listed("C.T", "cat\nct\nc_t\nc.t") }
+
+test "a word is counted once" {
+  expect WordList.parse("cat\nCAT;50\n\n--\n# words\ndog").spellings.size == 2
+}
