@@ -17,6 +17,9 @@ pub fn Entry.title(self) -> Text { "{@number}-{@direction.title}" }
 
 // Returns what a grid has in this entry's squares.
 pub fn Entry.word_in(self, grid: Grid) -> List<Square> {
+  claim result.size == @positions.size
+  claim every index, position in @positions { result[index] == grid.squares[position] }
+
   @positions.map(position => grid.squares[position])
 }
 
@@ -29,6 +32,24 @@ pub type Puzzle {
   pub readonly entries: List<Entry>,
   // For each position, the entries that run through it.
   pub readonly entries_at: List<List<EntryId>>,
+}
+  claim @entries_at.size == @solution.squares.size
+  claim are_inside(@entries, @solution.squares.size)
+  claim is_index_of(@entries, @entries_at)
+
+pub spec fn are_inside(entries: [Entry], square_count: Int) -> Bool {
+  every entry in entries {
+    every position in entry.positions { position < square_count }
+  }
+}
+
+pub spec fn is_index_of(entries: [Entry], entries_at: [List<EntryId>]) -> Bool {
+  every position, ids in entries_at {
+    (every id in ids { id < entries.size and entries[id].positions.has(position) })
+      and every id, entry in entries {
+        if entry.positions.has(position) { ids.has(id) }
+      }
+  }
 }
 
 pub fn Puzzle.new(take solution: Grid) -> Puzzle {
@@ -47,6 +68,8 @@ pub fn Puzzle.new(take solution: Grid) -> Puzzle {
 
 // Returns the positions from `start` up to the next black square or the edge.
 fn run_from(grid: Grid, start: Size, direction: Direction) -> List<Size> {
+  claim every position in result { position < grid.squares.size }
+
   (step, end) = match direction {
     :across => (1, (grid.row_of(start) + 1) * grid.width)
     :down => (grid.width, grid.squares.size)
@@ -71,6 +94,8 @@ fn follows_white_square(grid: Grid, position: Size, direction: Direction) -> Boo
 // An entry is a whole run of two or more white squares. Each square that starts one takes the next
 // number, in reading order.
 fn number_entries(grid: Grid) -> List<Entry> {
+  claim are_inside(result, grid.squares.size)
+
   var entries = List<Entry>(), number: Size = 1
   for start in 0..grid.squares.size {
     count_before = entries.size
@@ -87,8 +112,12 @@ fn number_entries(grid: Grid) -> List<Entry> {
 }
 
 fn index_by_position(entries: [Entry], square_count: Size) -> List<List<EntryId>> {
+  claim result.size == square_count and is_index_of(entries, result)
+
   var entries_at = List.filled(square_count, List<EntryId>())
   for id, entry in entries {
+    invariant entries_at.size == square_count and is_index_of(entries[..id], entries_at)
+
     for position in entry.positions { entries_at[position].push(id) }
   }
 

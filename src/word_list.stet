@@ -29,5 +29,7 @@ fn grid_spelling(phrase: Str) -> Text {
 }
 
 pub fn WordList.has(self, word: [Square]) -> Bool {
+  claim if word.has(:blank) { not result }
+
   not word.has(:blank) and @spellings.has(spell(word))
 }
