@@ -1,0 +1,49 @@
+// Counts how often each word was written.
+import ./grid { Square, spell }
+
+// `writers` are indexes into the list that was counted.
+pub data Tally { word: List<Square>, writers: List<Size> }
+
+// Groups equal words, the most frequent first, and ties in alphabetical order.
+pub fn by_frequency(words: [List<Square>]) -> List<Tally> {
+  // **Everyone is counted once, for the word that they wrote.**
+  claim result.sum(tally => tally.writers.size) == words.size
+  claim every tally in result {
+    every writer in tally.writers { writer < words.size and words[writer] == tally.word }
+  }
+
+  claim every writer in 0..words.size {
+    any tally in result { tally.writers.has(writer) }
+  }
+
+  // No word is split over two tallies.
+  claim every tally in result {
+    every writer, word in words {
+      if word == tally.word { tally.writers.has(writer) }
+    }
+  }
+
+  var writers_of = Map<List<Square>, List<Size>>()
+  for writer, word in words {
+    invariant writers_of.entry_list().sum(group => group.value.size) == writer
+    invariant every earlier in 0..writer {
+      writers_of.get(words[earlier]) is some(writers) and writers.has(earlier)
+    }
+
+    invariant every key, writers in writers_of {
+      every earlier in writers { earlier < words.size and words[earlier] == key }
+    }
+
+    writers_of.get_or_insert(word, []).push(writer)
+  }
+
+  var tallies =
+    writers_of.entry_list().map(group => Tally { word: group.key, writers: group.value })
+  prove tallies.sum(tally => tally.writers.size) == words.size
+  prove every writer in 0..words.size {
+    any tally in tallies { tally.writers.has(writer) }
+  }
+
+  tallies.sort_by(tally => (-tally.writers.size, spell(tally.word)))
+  tallies
+}
