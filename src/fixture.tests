@@ -1,0 +1,49 @@
+// A small round for the tests to share.
+import ./clues
+import ./contestant { Contestant }
+import ./grid { Grid }
+import ./puzzle { EntryId, Puzzle }
+import ./round { Round }
+import ./word_list { WordList }
+
+pub const solution_text = "CAT\nARE\nBEN"
+pub const words_text = "cat\nare\nben\ncab\nten\ncap\npen\ncot"
+pub const clues_text = """
+  Across
+  1. Tom, for one
+  4. Exist
+  5. Big London bell
+  Down
+  1. Taxi
+  2. Land unit
+  3. Perfect score
+  """
+
+pub const grid_texts: List<(Str, Str)> = [
+  ("Abe", "CAP ARE BEX"),  // CAP, but the crossing word is PEX.
+  ("Bea", "CAP ARE BEN"),  // CAP and PEN, which is defensible.
+  ("Cyd", "CAP ARE BEN"),
+  ("Dov", "COT ARE BEN"),  // ORE isn't in the list.
+  ("Eli", "CAT ARE BEN"),
+  ("Fay", "CAT ARE BEN"),
+  ("Gus", "CAT A.. ..X"),
+]
+
+pub fn round_of(solution: Str, grids: [(Str, Str)]) -> Round {
+  puzzle = Puzzle.new(Grid.parse(solution))
+  contestants = grids.map(
+    ((name, rows)) => Contestant.new(name, Grid.parse(rows.replace(" ", "\n")), puzzle.solution)
+  )
+  Round.new(
+    puzzle,
+    clues.parse(clues_text, puzzle.entries),
+    contestants,
+    WordList.parse(words_text),
+  )
+}
+
+pub fn small_round() -> Round { round_of(solution_text, grid_texts) }
+
+pub fn entry_id(round: Round, label: Str) -> EntryId {
+  round.puzzle.entries.find_where(entry => entry.label() == label) else panic("there's no {label}")
+}

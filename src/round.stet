@@ -1,0 +1,99 @@
+// A round's puzzle and grids, and how the contestants fared on each entry.
+import ./contestant { Contestant }
+import ./grid { Square }
+import ./marking { Errors, count_errors }
+import ./puzzle { EntryId, Puzzle }
+import ./tally { Tally }
+import ./verdict { Verdict, judge }
+import ./word_list { WordList }
+
+// One grid that has an answer. `contestant` is an index into `Round.contestants`.
+pub data Attempt { contestant: Size, verdict: Verdict }
+
+// One way in which an entry was filled, whether it's right or not.
+pub data Answer {
+  word: List<Square>,
+  errors: Errors,
+  // The defensible ones come first.
+  attempts: List<Attempt>,
+  defensible_count: Size,
+}
+
+// The counts are of contestants. One who has both a wrong letter and a blank in the entry is in
+// `wrong` and in `blank`, and is in `missed` once.
+pub data Report {
+  // The most frequent comes first.
+  answers: List<Answer>,
+  missed: Size,
+  wrong: Size,
+  blank: Size,
+  defensible: Size,
+}
+
+pub type Round {
+  pub readonly puzzle: Puzzle,
+  pub readonly words: WordList,
+  pub readonly contestants: List<Contestant>,
+  // These two have an item for each of the puzzle's entries.
+  pub readonly clues: List<Text>,
+  pub readonly reports: List<Report>,
+}
+
+pub fn Round.new(
+  take puzzle: Puzzle,
+  take clues: List<Text>,
+  take contestants: List<Contestant>,
+  take words: WordList,
+) -> Round {
+  require clues.size == puzzle.entries.size
+
+  reports = List.filled_by(puzzle.entries.size, id => report_on(puzzle, words, contestants, id))
+  Round { puzzle, words, contestants, clues, reports }
+}
+
+pub fn Round.total_errors(self) -> Errors {
+  Errors {
+    wrong: @contestants.sum(contestant => contestant.errors.wrong),
+    blank: @contestants.sum(contestant => contestant.errors.blank),
+  }
+}
+
+fn report_on(puzzle: Puzzle, words: WordList, contestants: [Contestant], id: EntryId) -> Report {
+  written = contestants.map(contestant => puzzle.entries[id].word_in(contestant.grid))
+  answers =
+    tally.by_frequency(written).map(group => judge_answer(puzzle, words, contestants, id, group))
+
+  Report {
+    missed: count_givers(answers, errors => not errors.is_perfect()),
+    wrong: count_givers(answers, errors => errors.wrong > 0),
+    blank: count_givers(answers, errors => errors.blank > 0),
+    defensible: answers.sum(answer => answer.defensible_count),
+    answers,
+  }
+}
+
+fn count_givers(answers: [Answer], matches: fn(Errors) -> Bool) -> Size {
+  answers.sum(answer => if matches(answer.errors) { answer.attempts.size } else { 0 })
+}
+
+fn judge_answer(
+  puzzle: Puzzle,
+  words: WordList,
+  contestants: [Contestant],
+  id: EntryId,
+  group: Tally,
+) -> Answer {
+  var attempts = group.writers.map(contestant => Attempt {
+    contestant,
+    verdict: judge(puzzle, words, contestants[contestant].grid, id),
+  })
+
+  attempts.sort_by(attempt => attempt.verdict is not :defensible(_))
+
+  Answer {
+    word: group.word,
+    errors: count_errors(puzzle.entries[id].word_in(puzzle.solution), group.word),
+    defensible_count: attempts.count(attempt => attempt.verdict is :defensible(_)),
+    attempts,
+  }
+}
