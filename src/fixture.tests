@@ -1,4 +1,5 @@
 // A small round for the tests to share.
+import system { FakeDisk }
 import ./clues
 import ./contestant { Contestant }
 import ./grid { Grid }
@@ -46,4 +47,17 @@ pub fn small_round() -> Round { round_of(solution_text, grid_texts) }
 
 pub fn entry_id(round: Round, label: Str) -> EntryId {
   round.puzzle.entries.find_where(entry => entry.label() == label) else panic("there's no {label}")
+}
+
+// Has the small round in the folder "final", and its word list in words.txt.
+pub fn disk_with_round() -> FakeDisk {
+  var disk = FakeDisk.new()
+  disk.files["final/solution.txt"] = copy solution_text.bytes
+  disk.files["final/clues.txt"] = copy clues_text.bytes
+  disk.files["words.txt"] = copy words_text.bytes
+  for (name, rows) in grid_texts {
+    disk.files["final/grids/{name}.txt"] = rows.replace(" ", "\n").into_bytes()
+  }
+
+  disk
 }

@@ -1,0 +1,66 @@
+// Reads a round from its files.
+import io
+import ./clues
+import ./contestant { Contestant }
+import ./grid { Grid }
+import ./problem { Problem }
+import ./puzzle { Puzzle }
+import ./round { Round }
+import ./word_list { WordList }
+
+// Each line names a file, and says what's wrong with it.
+pub data Refusal { lines: List<Text> }
+
+const byte_order_mark = "\u{feff}"
+
+pub fn read_round(folder: Path, word_file: Path) -> Round {
+  puzzle = parse_file("{folder}/solution.txt", text => Puzzle.new(Grid.parse(text)))
+  entry_clues = parse_file("{folder}/clues.txt", text => clues.parse(text, puzzle.entries))
+  contestants = read_contestants("{folder}/grids", puzzle.solution)
+  words = parse_file(word_file, text => {
+    list = WordList.parse(text)
+
+    // With an empty list, it would seem that no answer deserves a hearing.
+    if list.spellings.is_empty() { fail Problem { message: "it has no words" } }
+    list
+  })
+
+  Round.new(puzzle, entry_clues, contestants, words)
+}
+
+// Reports every bad grid, and not just the first, so that they can all be mended at once.
+fn read_contestants(folder: Path, solution: Grid) -> List<Contestant> {
+  file_names = io.list_names(folder) catch e { fail Refusal { lines: [e.unquoted()] } }
+  var contestants = List<Contestant>(), lines = List<Text>()
+  for file_name in file_names {
+    if file_name.starts_with(".") { continue }
+    contestant = read_contestant(folder, file_name, solution) catch refusal {
+      lines += refusal.lines
+      continue
+    }
+
+    contestants.push(contestant)
+  }
+
+  if not lines.is_empty() { fail Refusal { lines } }
+  if contestants.is_empty() { fail refusal_of(folder, "it has no grids") }
+  contestants
+}
+
+fn read_contestant(folder: Path, file_name: Str, solution: Grid) -> Contestant {
+  path: Path = "{folder}/{file_name}"
+
+  // Skipping such a file could lose a contestant, and reading it could count a backup as another.
+  name =
+    file_name.strip_suffix(".txt") else fail refusal_of(path, "a grid's name has to end in .txt")
+  parse_file(path, text => Contestant.new(name, Grid.parse(text), solution))
+}
+
+fn parse_file<T: Owned>(path: Path, parse: fn(Str) -> T fails Problem) -> T {
+  text = io.read_text(path) catch e { fail Refusal { lines: [e.unquoted()] } }
+  parse(text.trim_prefix(byte_order_mark)) catch problem { fail refusal_of(path, problem.message) }
+}
+
+fn refusal_of(path: Path, message: Str) -> Refusal {
+  Refusal { lines: ["{path.display()}: {message}"] }
+}
