@@ -1,0 +1,28 @@
+// The styles and phrases that the pages share.
+import extra/term_ui as ui
+import extra/tui { Style }
+import ./marking { Errors }
+
+pub const plain = Style {}
+pub const heading = Style { bold: true }
+pub const muted = Style { dim: true }
+pub const wrong = Style { color: :red }
+pub const blank = Style { color: :yellow }
+pub const defensible = Style { color: :green, bold: true }
+
+pub fn number_column(title: Str) -> ui.TableColumn {
+  ui.TableColumn { title, width: :fit, align: :right }
+}
+
+// Draws a count in a table. A zero is a dot, so that the other numbers stand out.
+pub fn count_cell(count: Size, style: Style) {
+  if count == 0 { return ui.label("·", style: muted, align: :right) }
+  ui.label("{count}", style: style, align: :right)
+}
+
+pub fn errors_text(errors: Errors) -> Text {
+  wrong_squares = errors.wrong.with_noun("wrong square", "wrong squares")
+  "{wrong_squares}, {errors.blank.with_noun("blank square", "blank squares")}"
+}
+
+pub fn grids_text(count: Size) -> Text { count.with_noun("grid", "grids") }
