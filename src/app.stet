@@ -3,9 +3,31 @@
 import ./puzzle { EntryId }
 import ./round { Round }
 
-pub data App { entry_row: Size = 0 }
+// Each page is opened from the one before it.
+pub type Page = entries | answers
+
+pub data App {
+  page: Page = :entries,
+  entry_row: Size = 0,
+  // The entry that was opened, and an index into its answers.
+  entry: EntryId = 0,
+  answer: Size = 0,
+}
 
 // Returns the entries, the most missed first.
 pub fn listed_entries(round: Round) -> List<EntryId> {
   List.filled_by(round.reports.size, id => EntryId(id)).sorted_by(id => -round.reports[id].missed)
+}
+
+// Starts on the commonest answer that has a wrong letter, since that's what a judge is looking for.
+pub fn App.open_entry(edit self, round: Round, id: EntryId) {
+  @page = :answers
+  @entry = id
+  @answer = round.reports[id].commonest_wrong_answer() else 0
+}
+
+pub fn App.go_back(edit self) {
+  @page = match @page {
+    :entries | :answers => :entries
+  }
 }

@@ -2,6 +2,7 @@
 import extra/term_ui as ui
 import ./app { App }
 import ./grid { spell }
+import ./keys
 import ./looks { count_cell, grids_text, number_column }
 import ./puzzle { EntryId }
 import ./round { Round }
@@ -31,15 +32,16 @@ pub fn show(round: Round, edit state: App) {
     )
   })
 
-  if ids.get(state.entry_row) is some(id) { preview(round, id) }
+  id = ids.get(state.entry_row) else return
+  preview(round, id)
+  if keys.is_open_pressed("answers") { state.open_entry(round, id) }
 }
 
 fn entry_cell(round: Round, id: EntryId, column: Size) {
-  entry = round.puzzle.entries[id]
   report = round.reports[id]
   match column {
-    0 => ui.label(entry.label(), align: :right)
-    1 => ui.label(spell(entry.word_in(round.puzzle.solution)))
+    0 => ui.label(round.puzzle.entries[id].label(), align: :right)
+    1 => ui.label(spell(round.puzzle.solution_to(id)))
     2 => ui.label(round.clues[id])
     3 => count_cell(report.missed, looks.heading)
     4 => count_cell(report.wrong, looks.wrong)
@@ -50,8 +52,9 @@ fn entry_cell(round: Round, id: EntryId, column: Size) {
 
 fn preview(round: Round, id: EntryId) {
   ui.label("{round.puzzle.entries[id].title()}: {round.clues[id]}")
-  answers = round.reports[id].answers
-  if answers.first_where(answer => answer.errors.wrong > 0) is some(commonest) {
+  report = round.reports[id]
+  if report.commonest_wrong_answer() is some(index) {
+    commonest = report.answers[index]
     ui.label(
       "Commonest wrong answer: {spell(commonest.word)}, in {grids_text(commonest.attempts.size)}"
     )

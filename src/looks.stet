@@ -1,7 +1,10 @@
 // The styles and phrases that the pages share.
 import extra/term_ui as ui
-import extra/tui { Style }
-import ./marking { Errors }
+import extra/tui { Run, Style }
+import ./grid { Square }
+import ./marking { Errors, mark }
+import ./puzzle { EntryId }
+import ./round { Round }
 
 pub const plain = Style {}
 pub const heading = Style { bold: true }
@@ -12,6 +15,26 @@ pub const defensible = Style { color: :green, bold: true }
 
 pub fn number_column(title: Str) -> ui.TableColumn {
   ui.TableColumn { title, width: :fit, align: :right }
+}
+
+pub fn word_column(title: Str) -> ui.TableColumn { ui.TableColumn { title, width: :fit } }
+
+pub fn clue(round: Round, id: EntryId) {
+  ui.text("{round.puzzle.entries[id].title()}: {round.clues[id]}")
+}
+
+// Draws a word so that its wrong letters stand out, even on a terminal with no colors.
+pub fn marked_word(expected: [Square], given: [Square]) {
+  runs = List.filled_by(given.size, at => Run {
+    text: "{given[at].symbol()}",
+    style: match mark(expected[at], given[at]) {
+      :right => plain
+      :wrong => Style { ..wrong, bold: true, underline: true }
+      :blank => blank
+    },
+  })
+
+  ui.styled_text(runs, wraps: false)
 }
 
 // Draws a count in a table. A zero is a dot, so that the other numbers stand out.

@@ -66,6 +66,8 @@ pub fn Puzzle.new(take solution: Grid) -> Puzzle {
   Puzzle { solution, entries, entries_at }
 }
 
+pub fn Puzzle.solution_to(self, id: EntryId) -> List<Square> { @entries[id].word_in(@solution) }
+
 // Returns the positions from `start` up to the next black square or the edge.
 fn run_from(grid: Grid, start: Size, direction: Direction) -> List<Size> {
   claim every position in result { position < grid.squares.size }

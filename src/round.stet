@@ -30,6 +30,11 @@ pub data Report {
   defensible: Size,
 }
 
+// Returns an index into `answers`, or none if nobody wrote a wrong letter.
+pub fn Report.commonest_wrong_answer(self) -> Size? {
+  @answers.find_where(answer => answer.errors.wrong > 0)
+}
+
 pub type Round {
   pub readonly puzzle: Puzzle,
   pub readonly words: WordList,
@@ -92,7 +97,7 @@ fn judge_answer(
 
   Answer {
     word: group.word,
-    errors: count_errors(puzzle.entries[id].word_in(puzzle.solution), group.word),
+    errors: count_errors(puzzle.solution_to(id), group.word),
     defensible_count: attempts.count(attempt => attempt.verdict is :defensible(_)),
     attempts,
   }

@@ -1,13 +1,27 @@
 // The frame around the pages, and the keys that work on all of them.
 import extra/term_ui as ui
-import ./app { App }
+import ./answers_page
+import ./app { App, Page }
 import ./entries_page
+import ./keys
 import ./looks
 import ./round { Round }
 
 pub fn show(round_name: Str, round: Round, edit state: App) {
-  ui.label(round_name, style: looks.heading)
-  entries_page.show(round, edit state)
+  ui.label(trail(round_name, round, state), style: looks.heading)
+  match state.page {
+    :entries => entries_page.show(round, edit state)
+    :answers => answers_page.show(round, edit state)
+  }
+
+  if state.page is not :entries and keys.is_back_pressed() { state.go_back() }
   if ui.is_pressed(:char('q'), help: "quit") { ui.quit() }
   ui.key_help()
+}
+
+// Names what was opened on the way to this page.
+fn trail(round_name: Str, round: Round, state: App) -> Text {
+  var steps: List<Text> = [round_name]
+  if Int(state.page) >= Int(Page.answers) { steps.push(round.puzzle.entries[state.entry].title()) }
+  steps.join(" › ")
 }

@@ -2,7 +2,13 @@
 import extra/tui { Frame }
 import ./fixture { small_round }
 
+const up = "\x1b[A"
 const down = "\x1b[B"
+const right = "\x1b[C"
+const left = "\x1b[D"
+const enter = "\r"
+const escape = "\x1b"
+const backspace = "\x7f"
 
 fn render(round: Round, edit session: ui.Session, edit state: App) -> Frame {
   session.render((edit provider) => with ui.View = edit provider {
@@ -48,11 +54,45 @@ test "the first page lists the most missed entries first" {
     "1D CAB Taxi 1 · 1 ·",
     "1-Across: Tom, for one",
     "Commonest wrong answer: CAP, in 3 grids",
-    "q quit",
+    "enter answers q quit",
   ]
 }
 
 test "blanks alone aren't previewed as a wrong answer" {
   lines = screen_after([down.repeat(4)])
   expect lines.has("4-Across: Exist") and lines.has("Nobody wrote a wrong letter here.")
+}
+
+// Returns the row that's selected, with single spaces.
+fn selection_after(groups: [Str]) -> Text {
+  ui.highlighted_text(frame_after(small_round(), (80, 24), groups)).words().list().join(" ")
+}
+
+test "opening an entry lists its answers by frequency" {
+  expect screen_after([each(enter, right)]) == [
+    "final › 1-Across",
+    "1-Across: Tom, for one",
+    "Solution: CAT",
+    "Answers given",
+    "Answer Grids Wrong squares Blanks Verdict",
+    "CAP 3 1 · defensible in 2 of 3",
+    "CAT 3 · · correct",
+    "COT 1 1 · a word, but a crossing fails",
+    "escape back q quit",
+  ]
+  expect screen_after([down, enter])[5..9] == [
+    "TEN 3 · · correct",
+    "PEN 2 1 · defensible in 2 of 2",
+    "PEX 1 2 · not in the list",
+    "T_X 1 1 1 unfinished",
+  ]
+}
+
+test "an entry opens on its commonest wrong answer, or else on its first" {
+  expect selection_after([down, enter]).starts_with("PEN")
+  expect selection_after([down.repeat(4), enter]).starts_with("ARE")
+}
+
+test "going back keeps the place in the list" {
+  expect selection_after([down, down, enter, up, each(escape, left, backspace)]).starts_with("5A")
 }

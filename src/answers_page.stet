@@ -1,0 +1,50 @@
+// The second page: the answers that were given to one clue, by frequency.
+import extra/term_ui as ui
+import ./app { App }
+import ./grid { spell }
+import ./looks { count_cell, number_column }
+import ./round { Answer, Round }
+
+pub fn show(round: Round, edit state: App) {
+  solution = round.puzzle.solution_to(state.entry)
+  answers = round.reports[state.entry].answers
+  looks.clue(round, state.entry)
+  ui.label("Solution: {spell(solution)}")
+
+  ui.panel("Answers given", () => {
+    columns = [
+      looks.word_column("Answer"),
+      number_column("Grids"),
+      number_column("Wrong squares"),
+      number_column("Blanks"),
+      ui.TableColumn { title: "Verdict" },
+    ]
+    state.answer = ui.table_list("answers", columns, answers.size, state.answer, (row, column) => {
+      answer = answers[row]
+      match column {
+        0 => looks.marked_word(solution, answer.word)
+        1 => count_cell(answer.attempts.size, looks.heading)
+        2 => count_cell(answer.errors.wrong, looks.wrong)
+        3 => count_cell(answer.errors.blank, looks.blank)
+        else => verdict_label(round, answer)
+      }
+    })
+  })
+}
+
+fn verdict_label(round: Round, answer: Answer) {
+  if answer.errors.is_perfect() {
+    ui.label("correct")
+  } else if answer.defensible_count > 0 {
+    ui.label(
+      "defensible in {answer.defensible_count} of {answer.attempts.size}",
+      style: looks.defensible,
+    )
+  } else if answer.errors.blank > 0 {
+    ui.label("unfinished", style: looks.muted)
+  } else if round.words.has(answer.word) {
+    ui.label("a word, but a crossing fails", style: looks.muted)
+  } else {
+    ui.label("not in the list", style: looks.muted)
+  }
+}
