@@ -2,6 +2,7 @@
 import extra/term_ui as ui
 import ./app { App }
 import ./grid { spell }
+import ./keys
 import ./looks { count_cell, number_column }
 import ./round { Answer, Round }
 
@@ -30,6 +31,8 @@ pub fn show(round: Round, edit state: App) {
       }
     })
   })
+
+  if keys.is_open_pressed("crossings and grids") { state.open_answer() }
 }
 
 fn verdict_label(round: Round, answer: Answer) {

@@ -1,10 +1,10 @@
 // Where the judge is in a round. The round itself never changes, and is kept outside this state,
 // which is copied for every key.
 import ./puzzle { EntryId }
-import ./round { Round }
+import ./round { Answer, Round }
 
 // Each page is opened from the one before it.
-pub type Page = entries | answers
+pub type Page = entries | answers | crossings
 
 pub data App {
   page: Page = :entries,
@@ -12,6 +12,9 @@ pub data App {
   // The entry that was opened, and an index into its answers.
   entry: EntryId = 0,
   answer: Size = 0,
+  crossing_row: Size = 0,
+  // An index into that answer's attempts.
+  attempt: Size = 0,
 }
 
 // Returns the entries, the most missed first.
@@ -26,8 +29,19 @@ pub fn App.open_entry(edit self, round: Round, id: EntryId) {
   @answer = round.reports[id].commonest_wrong_answer() else 0
 }
 
+pub fn App.open_answer(edit self) {
+  @page = :crossings
+  @crossing_row = 0
+  @attempt = 0
+}
+
+pub fn App.opened_answer(self, round: Round) -> read Answer {
+  round.reports[@entry].answers[@answer]
+}
+
 pub fn App.go_back(edit self) {
   @page = match @page {
     :entries | :answers => :entries
+    :crossings => :answers
   }
 }

@@ -1,10 +1,11 @@
 // The styles and phrases that the pages share.
 import extra/term_ui as ui
 import extra/tui { Run, Style }
-import ./grid { Square }
+import ./grid { Grid, Square, spell }
 import ./marking { Errors, mark }
 import ./puzzle { EntryId }
 import ./round { Round }
+import ./verdict { Verdict }
 
 pub const plain = Style {}
 pub const heading = Style { bold: true }
@@ -49,3 +50,28 @@ pub fn errors_text(errors: Errors) -> Text {
 }
 
 pub fn grids_text(count: Size) -> Text { count.with_noun("grid", "grids") }
+
+// Words the verdict on the entry `id` of a contestant's grid, with the reason for it.
+pub fn verdict_run(round: Round, grid: Grid, id: EntryId, verdict: Verdict) -> Run {
+  match verdict {
+    :no_wrong_letter if has_blank(round, grid, id) => Run { text: "unfinished", style: muted }
+    :no_wrong_letter => Run { text: "correct" }
+    :defensible(changed) => Run {
+      text: "defensible: {changed.map(other => named_word(round, grid, other)).join(", ")}",
+      style: defensible,
+    }
+    :unlisted(other) => {
+      reason = if has_blank(round, grid, other) { "is unfinished" } else { "isn't in the list" }
+      Run { text: "{named_word(round, grid, other)} {reason}", style: muted }
+    }
+  }
+}
+
+fn has_blank(round: Round, grid: Grid, id: EntryId) -> Bool {
+  round.puzzle.entries[id].word_in(grid).has(:blank)
+}
+
+fn named_word(round: Round, grid: Grid, id: EntryId) -> Text {
+  entry = round.puzzle.entries[id]
+  "{entry.label()} {spell(entry.word_in(grid))}"
+}

@@ -2,7 +2,9 @@
 import extra/term_ui as ui
 import ./answers_page
 import ./app { App, Page }
+import ./crossings_page
 import ./entries_page
+import ./grid { spell }
 import ./keys
 import ./looks
 import ./round { Round }
@@ -12,6 +14,7 @@ pub fn show(round_name: Str, round: Round, edit state: App) {
   match state.page {
     :entries => entries_page.show(round, edit state)
     :answers => answers_page.show(round, edit state)
+    :crossings => crossings_page.show(round, edit state)
   }
 
   if state.page is not :entries and keys.is_back_pressed() { state.go_back() }
@@ -23,5 +26,6 @@ pub fn show(round_name: Str, round: Round, edit state: App) {
 fn trail(round_name: Str, round: Round, state: App) -> Text {
   var steps: List<Text> = [round_name]
   if Int(state.page) >= Int(Page.answers) { steps.push(round.puzzle.entries[state.entry].title()) }
+  if Int(state.page) >= Int(Page.crossings) { steps.push(spell(state.opened_answer(round).word)) }
   steps.join(" › ")
 }

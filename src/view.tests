@@ -78,7 +78,7 @@ test "opening an entry lists its answers by frequency" {
     "CAP 3 1 · defensible in 2 of 3",
     "CAT 3 · · correct",
     "COT 1 1 · a word, but a crossing fails",
-    "escape back q quit",
+    "enter crossings and grids escape back q quit",
   ]
   expect screen_after([down, enter])[5..9] == [
     "TEN 3 · · correct",
@@ -95,4 +95,39 @@ test "an entry opens on its commonest wrong answer, or else on its first" {
 
 test "going back keeps the place in the list" {
   expect selection_after([down, down, enter, up, each(escape, left, backspace)]).starts_with("5A")
+}
+
+test "opening an answer shows what it did to the crossing words, and who gave it" {
+  expect screen_after([enter, enter]) == [
+    "final › 1-Across › CAP",
+    "1-Across: Tom, for one",
+    "CAP for CAT, in 3 grids.",
+    "What it did to the crossing words",
+    "Entry Solution Became Grids Listed Clue",
+    "3D TEN PEN 2 yes Perfect score",
+    "3D TEN PEX 1 no Perfect score",
+    "Grids that have it, and all the squares that each missed",
+    "Contestant Wrong Blank Verdict",
+    "Bea 1 · defensible: 1A CAP, 3D PEN",
+    "Cyd 1 · defensible: 1A CAP, 3D PEN",
+    "Abe 2 · 3D PEX isn't in the list",
+    "escape back q quit",
+  ]
+}
+
+test "the correct answer and unfinished ones can be opened too" {
+  correct = screen_after([enter, down, enter])
+  expect correct[2..4] == ["CAT is correct, and is in 3 grids.", "It changes no crossing word."]
+  expect correct.has("Gus 1 4 correct")
+  expect selection_after([down, enter, down, down, enter]) == "Gus 1 4 3D T_X is unfinished"
+  expect selection_after([down.repeat(4), enter, down, enter]) == "Gus 1 4 unfinished"
+}
+
+test "the arrows start on the grids, and Tab takes them to the crossings" {
+  expect selection_after([enter, enter, down]).starts_with("Cyd")
+  expect selection_after([enter, enter, "\t", down]).starts_with("3D TEN PEX")
+}
+
+test "another answer starts on its first grid" {
+  expect selection_after([enter, enter, down, escape, down, enter]).starts_with("Eli")
 }

@@ -1,0 +1,88 @@
+// The third page: what one answer did to the crossing words, and the grids that have it.
+import extra/term_ui as ui
+import ./app { App }
+import ./crossings { Crossing }
+import ./grid { spell }
+import ./looks { count_cell, grids_text, number_column, word_column }
+import ./puzzle { EntryId }
+import ./round { Answer, Round }
+
+// More crossings than this are scrolled, to leave room for the grids.
+const max_crossing_rows = 8
+
+pub fn show(round: Round, edit state: App) {
+  answer = state.opened_answer(round)
+  looks.clue(round, state.entry)
+  word = spell(answer.word)
+  givers = grids_text(answer.attempts.size)
+  if answer.errors.is_perfect() {
+    ui.label("{word} is correct, and is in {givers}.")
+  } else {
+    ui.label("{word} for {spell(round.puzzle.solution_to(state.entry))}, in {givers}.")
+  }
+
+  crossing_table(round, crossings.of_answer(round, state.entry, answer), edit state.crossing_row)
+  grid_table(round, state.entry, answer, edit state.attempt)
+  ui.autofocus("grids")
+}
+
+fn crossing_table(round: Round, rows: [Crossing], edit selected: Size) {
+  if rows.is_empty() { return ui.label("It changes no crossing word.") }
+
+  ui.panel("What it did to the crossing words", () => {
+    columns = [
+      number_column("Entry"),
+      word_column("Solution"),
+      word_column("Became"),
+      number_column("Grids"),
+      word_column("Listed"),
+      ui.TableColumn { title: "Clue" },
+    ]
+    height: ui.Length = :fixed(min(rows.size, max_crossing_rows) + 1)
+    selected = ui.table_list(
+      "crossings",
+      columns,
+      rows.size,
+      selected,
+      height: height,
+      (row, column) => { crossing_cell(round, rows[row], column) },
+    )
+  })
+}
+
+fn crossing_cell(round: Round, crossing: Crossing, column: Size) {
+  solution = round.puzzle.solution_to(crossing.entry)
+  match column {
+    0 => ui.label(round.puzzle.entries[crossing.entry].label(), align: :right)
+    1 => ui.label(spell(solution))
+    2 => looks.marked_word(solution, crossing.word)
+    3 => count_cell(crossing.grid_count, looks.plain)
+    4 if round.words.has(crossing.word) => ui.label("yes", style: looks.defensible)
+    4 => ui.label("no", style: looks.muted)
+    else => ui.label(round.clues[crossing.entry])
+  }
+}
+
+fn grid_table(round: Round, id: EntryId, answer: Answer, edit selected: Size) {
+  ui.panel("Grids that have it, and all the squares that each missed", () => {
+    columns = [
+      ui.TableColumn { title: "Contestant", width: :at_most(24) },
+      number_column("Wrong"),
+      number_column("Blank"),
+      ui.TableColumn { title: "Verdict" },
+    ]
+    selected = ui.table_list("grids", columns, answer.attempts.size, selected, (row, column) => {
+      attempt = answer.attempts[row]
+      contestant = round.contestants[attempt.contestant]
+      match column {
+        0 => ui.label(contestant.name)
+        1 => count_cell(contestant.errors.wrong, looks.wrong)
+        2 => count_cell(contestant.errors.blank, looks.blank)
+        else => ui.styled_text(
+          [looks.verdict_run(round, contestant.grid, id, attempt.verdict)],
+          wraps: false,
+        )
+      }
+    })
+  })
+}
