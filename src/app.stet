@@ -1,10 +1,11 @@
 // Where the judge is in a round. The round itself never changes, and is kept outside this state,
 // which is copied for every key.
+import ./contestant { Contestant }
 import ./puzzle { EntryId }
 import ./round { Answer, Round }
 
 // Each page is opened from the one before it.
-pub type Page = entries | answers | crossings
+pub type Page = entries | answers | crossings | grid
 
 pub data App {
   page: Page = :entries,
@@ -15,11 +16,13 @@ pub data App {
   crossing_row: Size = 0,
   // An index into that answer's attempts.
   attempt: Size = 0,
+  // The entry that's picked out in that attempt's grid.
+  picked_entry: EntryId = 0,
 }
 
 // Returns the entries, the most missed first.
 pub fn listed_entries(round: Round) -> List<EntryId> {
-  List.filled_by(round.reports.size, id => EntryId(id)).sorted_by(id => -round.reports[id].missed)
+  round.puzzle.entry_ids().sorted_by(id => -round.reports[id].missed)
 }
 
 // Starts on the commonest answer that has a wrong letter, since that's what a judge is looking for.
@@ -35,13 +38,24 @@ pub fn App.open_answer(edit self) {
   @attempt = 0
 }
 
+pub fn App.open_grid(edit self, attempt: Size) {
+  @page = :grid
+  @attempt = attempt
+  @picked_entry = @entry
+}
+
 pub fn App.opened_answer(self, round: Round) -> read Answer {
   round.reports[@entry].answers[@answer]
+}
+
+pub fn App.opened_contestant(self, round: Round) -> read Contestant {
+  round.contestants[@opened_answer(round).attempts[@attempt].contestant]
 }
 
 pub fn App.go_back(edit self) {
   @page = match @page {
     :entries | :answers => :entries
     :crossings => :answers
+    :grid => :crossings
   }
 }

@@ -3,6 +3,7 @@ import extra/term_ui as ui
 import ./app { App }
 import ./crossings { Crossing }
 import ./grid { spell }
+import ./keys
 import ./looks { count_cell, grids_text, number_column, word_column }
 import ./puzzle { EntryId }
 import ./round { Answer, Round }
@@ -24,6 +25,7 @@ pub fn show(round: Round, edit state: App) {
   crossing_table(round, crossings.of_answer(round, state.entry, answer), edit state.crossing_row)
   grid_table(round, state.entry, answer, edit state.attempt)
   ui.autofocus("grids")
+  if ui.has_focus("grids") and keys.is_open_pressed("grid") { state.open_grid(state.attempt) }
 }
 
 fn crossing_table(round: Round, rows: [Crossing], edit selected: Size) {

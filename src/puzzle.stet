@@ -66,6 +66,8 @@ pub fn Puzzle.new(take solution: Grid) -> Puzzle {
   Puzzle { solution, entries, entries_at }
 }
 
+pub fn Puzzle.entry_ids(self) -> List<EntryId> { List.filled_by(@entries.size, id => EntryId(id)) }
+
 pub fn Puzzle.solution_to(self, id: EntryId) -> List<Square> { @entries[id].word_in(@solution) }
 
 // Returns the positions from `start` up to the next black square or the edge.

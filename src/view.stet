@@ -5,6 +5,7 @@ import ./app { App, Page }
 import ./crossings_page
 import ./entries_page
 import ./grid { spell }
+import ./grid_page
 import ./keys
 import ./looks
 import ./round { Round }
@@ -15,6 +16,7 @@ pub fn show(round_name: Str, round: Round, edit state: App) {
     :entries => entries_page.show(round, edit state)
     :answers => answers_page.show(round, edit state)
     :crossings => crossings_page.show(round, edit state)
+    :grid => grid_page.show(round, edit state)
   }
 
   if state.page is not :entries and keys.is_back_pressed() { state.go_back() }
@@ -27,5 +29,6 @@ fn trail(round_name: Str, round: Round, state: App) -> Text {
   var steps: List<Text> = [round_name]
   if Int(state.page) >= Int(Page.answers) { steps.push(round.puzzle.entries[state.entry].title()) }
   if Int(state.page) >= Int(Page.crossings) { steps.push(spell(state.opened_answer(round).word)) }
+  if state.page is :grid { steps.push(state.opened_contestant(round).name) }
   steps.join(" › ")
 }

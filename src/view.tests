@@ -111,7 +111,7 @@ test "opening an answer shows what it did to the crossing words, and who gave it
     "Bea 1 · defensible: 1A CAP, 3D PEN",
     "Cyd 1 · defensible: 1A CAP, 3D PEN",
     "Abe 2 · 3D PEX isn't in the list",
-    "escape back q quit",
+    "enter grid escape back q quit",
   ]
 }
 
@@ -130,4 +130,44 @@ test "the arrows start on the grids, and Tab takes them to the crossings" {
 
 test "another answer starts on its first grid" {
   expect selection_after([enter, enter, down, escape, down, enter]).starts_with("Eli")
+}
+
+test "opening a grid shows it, with every entry that it missed" {
+  expect screen_after([enter, enter, down, down, enter]) == [
+    "final › 1-Across › CAP › Abe",
+    "Grid 3 of 3: 2 wrong squares, 0 blank squares.",
+    "C A P Entries",
+    "A R E Entry Written Verdict",
+    "B E X 1A CAP 3D PEX isn't in the list",
+    "5A BEX 5A BEX isn't in the list",
+    "3D PEX 3D PEX isn't in the list",
+    "1-Across: Tom, for one",
+    "Solution: CAT",
+    "3D PEX isn't in the list",
+    "p previous grid escape back q quit",
+  ]
+}
+
+test "the arrows pick out another of the grid's entries" {
+  lines = screen_after([enter, enter, enter, down])
+  expect lines.has("3-Down: Perfect score") and lines.has("defensible: 3D PEN, 1A CAP")
+}
+
+test "n and p step through the grids that have the answer, and stop at the ends" {
+  (typed, name) = each(("n", "Cyd"), ("nnnn", "Abe"), ("nnp", "Cyd"), ("npp", "Bea"))
+  expect screen_after([enter, enter, enter, down, typed])[0] == "final › 1-Across › CAP › {name}"
+  expect selection_after([enter, enter, enter, typed, escape]).starts_with(name)
+}
+
+test "a perfect grid can be opened" {
+  lines = screen_after([enter, down, enter, enter])
+  expect lines[1] == "Grid 1 of 3: 0 wrong squares, 0 blank squares." and lines.has("correct")
+}
+
+test "keys that are typed ahead all count" {
+  expect screen_after(["\r\r{down}\rn"])[0] == "final › 1-Across › CAP › Abe"
+}
+
+test "every page can be drawn at any size" (columns: u8, rows: u8) {
+  _ = frame_after(small_round(), (Int(columns), Int(rows)), [enter, enter, enter, down])
 }

@@ -12,5 +12,8 @@ fn main() {
 
   var running = Browser.start()
   running.wait_for("2 grids, 0 perfect. In all: 1 wrong square, 1 blank square.")
+  running.press("\r", "defensible in 1 of 1")
+  running.press("\r", "defensible: 1A CAP, 2D PEN")
+  running.press("\r", "C A P")
   running.quit()
 }

@@ -1,0 +1,78 @@
+// The last page: one contestant's grid, and every entry that they missed.
+import extra/term_ui as ui
+import extra/tui { Run }
+import ./app { App }
+import ./board
+import ./grid { Grid, spell }
+import ./looks
+import ./puzzle { EntryId }
+import ./round { Round }
+import ./verdict { judge }
+
+// The grid is scrolled before the list beside it is made narrower than this.
+const min_list_width = 30
+
+pub fn show(round: Round, edit state: App) {
+  contestant = state.opened_contestant(round)
+  count = state.opened_answer(round).attempts.size
+  ui.label("Grid {state.attempt + 1} of {count}: {looks.errors_text(contestant.errors)}.")
+
+  ui.with_size((columns, _) => ui.row(height: :fill, gap: 1, () => {
+    width = min(board.width_of(contestant.grid), max(columns - min_list_width, columns / 2))
+    ui.canvas(width: :fixed(width), (edit frame) => {
+      entry = round.puzzle.entries[state.picked_entry]
+      board.draw(edit frame, round.puzzle.solution, contestant.grid, entry)
+    })
+
+    ui.column(width: :fill, () => {
+      entry_table(round, contestant.grid, state.entry, edit state.picked_entry)
+      details(round, contestant.grid, state.picked_entry)
+    })
+  }))
+
+  if state.attempt + 1 < count and ui.is_pressed(:char('n'), help: "next grid") {
+    state.open_grid(state.attempt + 1)
+  }
+
+  if state.attempt > 0 and ui.is_pressed(:char('p'), help: "previous grid") {
+    state.open_grid(state.attempt - 1)
+  }
+}
+
+// The entry that led here is listed even if it's right.
+fn entry_table(round: Round, grid: Grid, opened: EntryId, edit picked: EntryId) {
+  ids = round.puzzle.entry_ids().filter(id => {
+    id == opened or round.puzzle.entries[id].word_in(grid) != round.puzzle.solution_to(id)
+  })
+
+  picked_row = ids.find(picked) else panic("only a listed entry is ever picked")
+
+  ui.panel("Entries", () => {
+    columns = [
+      looks.number_column("Entry"),
+      looks.word_column("Written"),
+      ui.TableColumn { title: "Verdict" },
+    ]
+    selected = ui.table_list("missed", columns, ids.size, picked_row, (row, column) => {
+      id = ids[row]
+      entry = round.puzzle.entries[id]
+      match column {
+        0 => ui.label(entry.label(), align: :right)
+        1 => looks.marked_word(round.puzzle.solution_to(id), entry.word_in(grid))
+        else => ui.styled_text([verdict_on(round, grid, id)], wraps: false)
+      }
+    })
+
+    picked = ids[selected]
+  })
+}
+
+fn details(round: Round, grid: Grid, id: EntryId) {
+  looks.clue(round, id)
+  ui.text("Solution: {spell(round.puzzle.solution_to(id))}")
+  ui.styled_text([verdict_on(round, grid, id)])
+}
+
+fn verdict_on(round: Round, grid: Grid, id: EntryId) -> Run {
+  looks.verdict_run(round, grid, id, judge(round.puzzle, round.words, grid, id))
+}
