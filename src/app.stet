@@ -1,6 +1,7 @@
 // Where the judge is in a round. The round itself never changes, and is kept outside this state,
 // which is copied for every key.
 import ./contestant { Contestant }
+import ./listing { Listing }
 import ./puzzle { EntryId }
 import ./round { Answer, Round }
 
@@ -9,6 +10,8 @@ pub type Page = entries | answers | crossings | grid
 
 pub data App {
   page: Page = :entries,
+  listing: Listing = Listing {},
+  is_typing_query: Bool = false,
   entry_row: Size = 0,
   // The entry that was opened, and an index into its answers.
   entry: EntryId = 0,
@@ -18,11 +21,6 @@ pub data App {
   attempt: Size = 0,
   // The entry that's picked out in that attempt's grid.
   picked_entry: EntryId = 0,
-}
-
-// Returns the entries, the most missed first.
-pub fn listed_entries(round: Round) -> List<EntryId> {
-  round.puzzle.entry_ids().sorted_by(id => -round.reports[id].missed)
 }
 
 // Starts on the commonest answer that has a wrong letter, since that's what a judge is looking for.
@@ -45,10 +43,14 @@ pub fn App.open_grid(edit self, attempt: Size) {
 }
 
 pub fn App.opened_answer(self, round: Round) -> read Answer {
+  from round
+
   round.reports[@entry].answers[@answer]
 }
 
 pub fn App.opened_contestant(self, round: Round) -> read Contestant {
+  from round
+
   round.contestants[@opened_answer(round).attempts[@attempt].contestant]
 }
 

@@ -12,29 +12,69 @@ pub fn show(round: Round, edit state: App) {
   totals = looks.errors_text(round.total_errors())
   ui.label("{grids_text(round.contestants.size)}, {perfect} perfect. In all: {totals}.")
 
-  ids = app.listed_entries(round)
-  ui.panel("Grids that missed each entry", () => {
-    columns = [
-      number_column("Entry"),
-      ui.TableColumn { title: "Solution", width: :at_most(21) },
-      ui.TableColumn { title: "Clue" },
-      number_column("Missed"),
-      number_column("Wrong"),
-      number_column("Blank"),
-      number_column("Defensible"),
-    ]
-    state.entry_row = ui.table_list(
-      "entries",
-      columns,
-      ids.size,
-      state.entry_row,
-      (row, column) => { entry_cell(round, ids[row], column) },
-    )
+  listing_before = state.listing
+  if state.is_typing_query { query_input(edit state) } else { listing_controls(edit state) }
+  if state.listing != listing_before { state.entry_row = 0 }
+
+  ids = state.listing.entries(round)
+  shown = "{ids.size} of {round.puzzle.entries.size.with_noun("entry", "entries")}"
+  title = "Grids that missed each entry: {shown}, {state.listing.order.title}"
+  if ids.is_empty() {
+    return ui.panel(title, height: :fill, () => ui.label("No entry matches."))
+  }
+
+  ui.panel(title, () => entry_table(round, ids, edit state.entry_row))
+  id = ids[state.entry_row]
+  preview(round, id)
+  if not state.is_typing_query and keys.is_open_pressed("answers") { state.open_entry(round, id) }
+}
+
+fn query_input(edit state: App) {
+  ui.row(gap: 1, () => {
+    ui.label("Filter:")
+    placeholder = "words of a clue or a solution, 17A, across or down"
+    if ui.text_input("query", edit state.listing.query, placeholder: placeholder) {
+      state.is_typing_query = false
+    }
   })
 
-  id = ids.get(state.entry_row) else return
-  preview(round, id)
-  if keys.is_open_pressed("answers") { state.open_entry(round, id) }
+  ui.autofocus("query")
+  if ui.is_pressed(:escape, help: "clear") {
+    (state.listing.query, state.is_typing_query) = ("", false)
+  }
+}
+
+fn listing_controls(edit state: App) {
+  edit listing = state.listing
+  if listing.is_filtered() {
+    var parts = List<Text>()
+    if not listing.query.is_blank() { parts.push(listing.query) }
+    if listing.is_defensible_only { parts.push("(defensible only)") }
+    ui.label("Filter: {parts.join(" ")}")
+  }
+
+  if ui.is_pressed(:char('/'), help: "filter") { state.is_typing_query = true }
+  if ui.is_pressed(:char('d'), help: "defensible") {
+    listing.is_defensible_only = not listing.is_defensible_only
+  }
+
+  if ui.is_pressed(:char('s'), help: "sort") { listing.order = listing.order.next() }
+  if listing.is_filtered() and ui.is_pressed(:escape, help: "show all") { listing.clear_filters() }
+}
+
+fn entry_table(round: Round, ids: [EntryId], edit selected: Size) {
+  columns = [
+    number_column("Entry"),
+    ui.TableColumn { title: "Solution", width: :at_most(21) },
+    ui.TableColumn { title: "Clue" },
+    number_column("Missed"),
+    number_column("Wrong"),
+    number_column("Blank"),
+    number_column("Defensible"),
+  ]
+  selected = ui.table_list("entries", columns, ids.size, selected, (row, column) => {
+    entry_cell(round, ids[row], column)
+  })
 }
 
 fn entry_cell(round: Round, id: EntryId, column: Size) {

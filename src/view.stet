@@ -20,7 +20,7 @@ pub fn show(round_name: Str, round: Round, edit state: App) {
   }
 
   if state.page is not :entries and keys.is_back_pressed() { state.go_back() }
-  if ui.is_pressed(:char('q'), help: "quit") { ui.quit() }
+  if not state.is_typing_query and ui.is_pressed(:char('q'), help: "quit") { ui.quit() }
   ui.key_help()
 }
 

@@ -44,7 +44,7 @@ test "the first page lists the most missed entries first" {
   expect screen_after([]) == [
     "final",
     "7 grids, 2 perfect. In all: 6 wrong squares, 4 blank squares.",
-    "Grids that missed each entry",
+    "Grids that missed each entry: 6 of 6 entries, most missed first",
     "Entry Solution Clue Missed Wrong Blank Defensible",
     "1A CAT Tom, for one 4 4 · 2",
     "3D TEN Perfect score 4 4 1 2",
@@ -54,7 +54,7 @@ test "the first page lists the most missed entries first" {
     "1D CAB Taxi 1 · 1 ·",
     "1-Across: Tom, for one",
     "Commonest wrong answer: CAP, in 3 grids",
-    "enter answers q quit",
+    "/ filter d defensible s sort enter answers q quit",
   ]
 }
 
@@ -170,4 +170,51 @@ test "keys that are typed ahead all count" {
 
 test "every page can be drawn at any size" (columns: u8, rows: u8) {
   _ = frame_after(small_round(), (Int(columns), Int(rows)), [enter, enter, enter, down])
+}
+
+// Returns the labels of the entries on the first page.
+fn listed_after(groups: [Str]) -> Text {
+  first_words = screen_after(groups).map(line => "{line.cut(' ').0}")
+  first_words.filter(word => word.size == 2 and word[0].is_digit()).join(" ")
+}
+
+test "the filter narrows the list as it's typed, and its letters aren't shortcuts" {
+  expect listed_after(["/", "are"]) == "2D 4A"
+  expect listed_after(["/", "land"]) == "2D"
+  expect screen_after(["/", "qds"]).has("Filter: qds")
+  expect screen_after(["/", "qds", enter, enter, down]).has("No entry matches.")
+}
+
+test "a filter is kept by Enter, and outlasts a visit to an entry" {
+  expect screen_after(["/are\r{down}\r"])[0] == "final › 4-Across"
+  expect listed_after(["/are\r\r", escape]) == "2D 4A"
+  expect listed_after(["/are\r", "/", " down"]) == "2D"
+}
+
+test "Escape clears the filter" {
+  expect listed_after([each("/are", "/are\r", "d", "d/tom\r"), escape]) == "1A 3D 5A 2D 4A 1D"
+}
+
+test "d keeps the list to defensible entries, and s goes round the orders" {
+  expect listed_after(["d"]) == "1A 3D" and screen_after(["d"]).has("Filter: (defensible only)")
+  expect listed_after(["sss"]) == "1A 4A 5A 1D 2D 3D"
+  expect listed_after([each("dd", "ssss")]) == listed_after([])
+}
+
+test "a changed list starts at its top" {
+  expect selection_after([down.repeat(5), "d"]).starts_with("1A")
+  expect selection_after([down.repeat(5), "/are\r"]).starts_with("2D")
+}
+
+test "no keys or clicks lead to a page that can't be drawn" (choices: List<u8>) {
+  round = small_round()
+  var state = App {}, session = ui.Session.new((60, 16))
+  session.send_keys(each("", "/", "\r", "\r\r", "\r\r\r"))
+  _ = render(round, edit session, edit state)
+  for choice in choices.first_items(60) {
+    events = session.active_events()
+    session.send_event(events[choice % events.size])
+    expect render(round, edit session, edit state).text().starts_with("final")
+    expect state.page is :entries or not state.is_typing_query
+  }
 }

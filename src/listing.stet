@@ -1,0 +1,47 @@
+// Which entries the first page lists, and in what order.
+import unicode
+import ./grid { spell }
+import ./puzzle { EntryId }
+import ./round { Report, Round }
+
+pub table Order | title: Str {
+  missed        | "most missed first"
+  wrong         | "most often wrong first"
+  blank         | "most often blank first"
+  number        | "by number"
+}
+
+pub fn Order.next(self) -> Order { Order.all[(Int(self) + 1) % Order.all.size] }
+
+pub data Listing { query: Text = "", is_defensible_only: Bool = false, order: Order = :missed }
+
+pub fn Listing.is_filtered(self) -> Bool { not @query.is_blank() or @is_defensible_only }
+
+pub fn Listing.clear_filters(edit self) { self = Listing { order: @order } }
+
+// Entries that tie stay in the order of the clues.
+pub fn Listing.entries(self, round: Round) -> List<EntryId> {
+  query = unicode.name_key(@query)
+  round.puzzle.entry_ids()
+    .filter(id => not @is_defensible_only or round.reports[id].defensible > 0)
+    .filter(id => query.words().all(term => matches(round, id, term)))
+    .sorted_by(id => -rank(round.reports[id], @order))
+}
+
+fn rank(report: Report, order: Order) -> Size {
+  match order {
+    :missed => report.missed
+    :wrong => report.wrong
+    :blank => report.blank
+    :number => 0
+  }
+}
+
+// An entry's name has to be given whole, so that 1A doesn't find 11A.
+fn matches(round: Round, id: EntryId, term: Str) -> Bool {
+  entry = round.puzzle.entries[id]
+  names: List<Text> = ["{entry.number}", entry.direction.title, entry.label(), entry.title()]
+  names.any(name => unicode.name_key(name) == term)
+    or unicode.name_key(round.clues[id]).contains(term)
+    or unicode.name_key(spell(round.puzzle.solution_to(id))).contains(term)
+}
