@@ -1,0 +1,7 @@
+TAP#SOY
+ERA#HUE
+LETTERS
+##TAB##
+OPERATE
+AIR#NIL
+TEN#GEM

@@ -1,0 +1,7 @@
+GAP#SOY
+ERA#HUE
+LETTERS
+##TAB##
+OPERATE
+AIR#NIL
+TEN#GEL

@@ -1,0 +1,7 @@
+RAP#SOY
+ERA#HUE
+LETTERS
+##TAB##
+OPERATE
+AIR#NIL
+TEN#GEM

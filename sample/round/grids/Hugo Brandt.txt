@@ -1,0 +1,7 @@
+RAP#SOY
+ERA#HUE
+LETTERS
+##TAP##
+OPERATE
+AIR#NIL
+TEN#GEM

@@ -1,0 +1,7 @@
+TAP#..Y
+ERA#..E
+LETTERS
+##TAB##
+OPERATE
+AIR#NIL
+TEN#GEL

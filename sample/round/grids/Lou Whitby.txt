@@ -1,0 +1,7 @@
+TAP#SOY
+ERA#HUE
+LETTERS
+##TAP##
+OPERATE
+AIR#..L
+TEN#...
