@@ -22,10 +22,17 @@ pub fn show(round: Round, edit state: App) {
     ui.label("{word} for {spell(round.puzzle.solution_to(state.entry))}, in {givers}.")
   }
 
-  crossing_table(round, crossings.of_answer(round, state.entry, answer), edit state.crossing_row)
+  rows = crossings.of_answer(round, state.entry, answer)
+  crossing_table(round, rows, edit state.crossing_row)
   grid_table(round, state.entry, answer, edit state.attempt)
   ui.autofocus("grids")
-  if ui.has_focus("grids") and keys.is_open_pressed("grid") { state.open_grid(state.attempt) }
+
+  is_on_grids = ui.has_focus("grids")
+  if is_on_grids and keys.is_open_pressed("grid") { state.open_grid(state.attempt) }
+
+  // Tab would move the focus anyway, but this puts it in the line of help.
+  other_table = if is_on_grids { "crossings" } else { "grids" }
+  if not rows.is_empty() and ui.is_pressed(:tab, help: other_table) { ui.focus(other_table) }
 }
 
 fn crossing_table(round: Round, rows: [Crossing], edit selected: Size) {

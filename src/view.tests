@@ -111,7 +111,7 @@ test "opening an answer shows what it did to the crossing words, and who gave it
     "Bea 1 · defensible: 1A CAP, 3D PEN",
     "Cyd 1 · defensible: 1A CAP, 3D PEN",
     "Abe 2 · 3D PEX isn't in the list",
-    "enter grid escape back q quit",
+    "enter grid tab crossings escape back q quit",
   ]
 }
 
@@ -126,6 +126,7 @@ test "the correct answer and unfinished ones can be opened too" {
 test "the arrows start on the grids, and Tab takes them to the crossings" {
   expect selection_after([enter, enter, down]).starts_with("Cyd")
   expect selection_after([enter, enter, "\t", down]).starts_with("3D TEN PEX")
+  expect selection_after([enter, enter, "\t\t", down]).starts_with("Cyd")
 }
 
 test "another answer starts on its first grid" {
