@@ -23,11 +23,14 @@ Options is cli.Cli { round as "ROUND", words as "WORDS" }
 // How long the program has to finish after a signal such as SIGTERM.
 const time_to_stop = 5s
 
+// No key needs Alt, and reading it would swallow a key that's pressed just after Escape.
+const screen_options = ui.Options { uses_alt: false }
+
 // Takes over the terminal, runs the view until it ends, and then puts the terminal back.
 fn run_on_screen(round_name: Str, round: Round) -> ui.Ending {
   var state = App {}
   (ending, received) = terminal.full_screen(time_to_stop, screen => with ScreenIo = screen.io() {
-    ui.run(edit state, (edit draft, edit provider) => with ui.View = edit provider {
+    ui.run(edit state, screen_options, (edit draft, edit provider) => with ui.View = edit provider {
       view.show(round_name, round, edit draft)
     })
   })

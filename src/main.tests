@@ -53,3 +53,11 @@ test "both operands are needed" {
   Env.arguments = ["final"]
   expect main() == 2
 }
+
+test "a key that quickly follows Escape isn't lost" {
+  run_as_written()
+  Stdin.after(1s, "\r")
+  Stdin.after(2s, "\x1bq")
+  Stdin.after(3s, "\x03")
+  expect main() == 0
+}
