@@ -12,10 +12,14 @@ import ./verdict { judge }
 // The grid is scrolled before the list beside it is made narrower than this.
 const min_list_width = 30
 
+// Longer details are scrolled, since a large alternative would leave no room for the list.
+const detail_rows = 6
+
 pub fn show(round: Round, edit state: App) {
   contestant = state.opened_contestant(round)
   count = state.opened_answer(round).attempts.size
-  ui.label("Grid {state.attempt + 1} of {count}: {looks.errors_text(contestant.errors)}.")
+  errors = looks.errors_text(contestant.errors)
+  ui.label("{contestant.name}: {errors}. Grid {state.attempt + 1} of {count}.")
 
   ui.with_size((columns, _) => ui.row(height: :fill, gap: 1, () => {
     width = min(board.width_of(contestant.grid), max(columns - min_list_width, columns / 2))
@@ -30,6 +34,7 @@ pub fn show(round: Round, edit state: App) {
     })
   }))
 
+  ui.autofocus("missed")
   if state.attempt + 1 < count and ui.is_pressed(:char('n'), help: "next grid") {
     state.open_grid(state.attempt + 1)
   }
@@ -68,9 +73,11 @@ fn entry_table(round: Round, grid: Grid, opened: EntryId, edit picked: EntryId) 
 }
 
 fn details(round: Round, grid: Grid, id: EntryId) {
-  looks.clue(round, id)
-  ui.text("Solution: {spell(round.puzzle.solution_to(id))}")
-  ui.styled_text([verdict_on(round, grid, id)])
+  ui.scroll("details of {id}", height: :fixed(detail_rows), () => {
+    looks.clue(round, id)
+    ui.text("Solution: {spell(round.puzzle.solution_to(id))}")
+    ui.styled_text([verdict_on(round, grid, id)])
+  })
 }
 
 fn verdict_on(round: Round, grid: Grid, id: EntryId) -> Run {

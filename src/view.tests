@@ -6,6 +6,7 @@ const up = "\x1b[A"
 const down = "\x1b[B"
 const right = "\x1b[C"
 const left = "\x1b[D"
+const end = "\x1b[F"
 const enter = "\r"
 const escape = "\x1b"
 const backspace = "\x7f"
@@ -136,7 +137,7 @@ test "another answer starts on its first grid" {
 test "opening a grid shows it, with every entry that it missed" {
   expect screen_after([enter, enter, down, down, enter]) == [
     "final › 1-Across › CAP › Abe",
-    "Grid 3 of 3: 2 wrong squares, 0 blank squares.",
+    "Abe: 2 wrong squares, 0 blank squares. Grid 3 of 3.",
     "C A P Entries",
     "A R E Entry Written Verdict",
     "B E X 1A CAP 3D PEX isn't in the list",
@@ -162,7 +163,18 @@ test "n and p step through the grids that have the answer, and stop at the ends"
 
 test "a perfect grid can be opened" {
   lines = screen_after([enter, down, enter, enter])
-  expect lines[1] == "Grid 1 of 3: 0 wrong squares, 0 blank squares." and lines.has("correct")
+  expect lines[1] == "Eli: 0 wrong squares, 0 blank squares. Grid 1 of 3." and lines.has("correct")
+}
+
+test "long details leave room for the list, and can be scrolled to their end" {
+  base = small_round()
+  clues = List.filled(base.clues.size, "and so on ".repeat(200))
+  round = Round.new(base.puzzle, clues, base.contestants, base.words)
+  opened = lines_of(frame_after(round, (80, 24), [enter, enter, enter]))
+  expect opened.has("B E N 1A CAP defensible: 1A CAP, 3D PEN") and not opened.has("Solution: CAT")
+
+  scrolled = lines_of(frame_after(round, (80, 24), [enter, enter, enter, "\t", end]))
+  expect scrolled.has("Solution: CAT")
 }
 
 test "keys that are typed ahead all count" {

@@ -77,7 +77,8 @@ fn main() {
   loaded = Clock.monotonic()
   running.press("\r", "defensible in {quarter} of {quarter}")
   running.press("\r", "What it did to the crossing words")
-  running.press("\r", "Grid 1 of {quarter}: {white} wrong squares, 0 blank squares.")
+  running.press("\r", "{white} wrong squares, 0 blank squares. Grid 1 of {quarter}.")
+  running.wait_for("│  15A BB")
   running.press("n".repeat(20), "Grid 21 of {quarter}")
   running.quit()
   Console.print("loaded in {loaded - started}, and browsed in {Clock.monotonic() - loaded}")
