@@ -88,6 +88,15 @@ fn judge_answer(
   id: EntryId,
   group: Tally,
 ) -> Answer {
+  // An answer is flagged for just those grids in which its alternative is defensible.
+  claim result.word == group.word and result.attempts.size == group.writers.size
+  claim result.defensible_count
+    == result.attempts.count(attempt => attempt.verdict is :defensible(_))
+  claim every attempt in result.attempts {
+    group.writers.has(attempt.contestant)
+      and attempt.verdict == judge(puzzle, words, contestants[attempt.contestant].grid, id)
+  }
+
   var attempts = group.writers.map(contestant => Attempt {
     contestant,
     verdict: judge(puzzle, words, contestants[contestant].grid, id),
