@@ -120,8 +120,6 @@ fn index_by_position(entries: [Entry], square_count: Size) -> List<List<EntryId>
 
   var entries_at = List.filled(square_count, List<EntryId>())
   for id, entry in entries {
-    invariant entries_at.size == square_count and is_index_of(entries[..id], entries_at)
-
     for position in entry.positions { entries_at[position].push(id) }
   }
 

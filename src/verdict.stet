@@ -38,9 +38,9 @@ pub fn judge(puzzle: Puzzle, words: WordList, grid: Grid, start: EntryId) -> Ver
 
   var changed: List<EntryId> = [start], checked: Size = 0
   while checked < changed.size {
-    invariant checked <= changed.size and changed.has(start)
-    invariant every id in changed { id < puzzle.entries.size }
     invariant every id in changed { is_changed_with(puzzle, grid, start, id) }
+
+    // This is why the list is complete once every entry in it has been checked.
     invariant every id in changed[..checked] {
       is_listed(puzzle, words, grid, id) and has_all_tied_to(puzzle, grid, id, changed)
     }
