@@ -21,3 +21,22 @@
 5. Under each clue, every contestant is counted once, for the answer that they wrote.
 6. No grid is left out or guessed at: if a file doesn't fit the puzzle, the judges are told.
 7. Browsing never changes a file.
+
+## Other rules
+- An entry is a whole run of two or more white squares. A white square that's in no entry still counts
+  in a contestant's totals.
+- Every entry needs exactly one clue, which may be empty. A clue for a number that the grid doesn't
+  have is refused.
+- Spaces and empty lines in a grid are ignored, so a space is never a blank square.
+- Accents count: CAFÉ in the word list doesn't make CAFE a word.
+- The solution's own words aren't added to the word list.
+- A blank in an entry that an alternative changes makes it indefensible in that grid. Errors that no
+  wrong letter ties to it make no difference.
+- In grids/, names that begin with a dot are ignored, and any other that doesn't end in .txt is
+  refused. All the bad grids are reported together.
+- A round with no grids is refused, and so is a word list with no words.
+- Entries that tie are in the order of the clues, and answers that tie are in alphabetical order. An
+  answer's defensible grids come first, and otherwise grids are in the order of their files' names.
+- The correct answer is listed among the others, but an entry opens on its commonest wrong one.
+- A filter finds the entries that match all of its words, in either case.
+- The files are read once, so a corrected grid shows only after a restart.
