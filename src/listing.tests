@@ -24,6 +24,11 @@ test "the list can be kept to entries with a defensible answer" {
   expect labels(small_round(), Listing { is_defensible_only: true, query: "score" }) == "3D"
 }
 
+test "one defensible grid is enough to keep an entry in that list" {
+  round = fixture.round_of(fixture.solution_text, [("Ann", "CAP ARE BEN"), ("Bob", "CAP ARE BEX")])
+  expect labels(round, Listing { is_defensible_only: true }) == "1A 3D"
+}
+
 test "each order ranks by its own count" {
   round = fixture.round_of(fixture.solution_text, [
     ("Ann", "CAT A.E BEX"),

@@ -1,5 +1,5 @@
 // A Session runs the view with no terminal.
-import extra/tui { Frame }
+import extra/tui { Frame, Style }
 import ./fixture { small_round }
 
 const up = "\x1b[A"
@@ -114,6 +114,30 @@ test "opening an answer shows what it did to the crossing words, and who gave it
     "Abe 2 · 3D PEX isn't in the list",
     "enter grid tab crossings escape back q quit",
   ]
+}
+
+test "a crossing word that has a blank isn't listed" {
+  expect screen_after([down, enter, end, enter])[4..7] == [
+    "Entry Solution Became Grids Listed Clue",
+    "4A ARE A__ 1 no Exist",
+    "5A BEN __X 1 no Big London bell",
+  ]
+}
+
+// Returns the text that's drawn in such a style, in reading order.
+fn styled_after(groups: [Str], matches: fn(Style) -> Bool) -> Text {
+  runs = frame_after(small_round(), (80, 24), groups).runs().flat_map(row => row)
+  runs.filter(run => matches(run.style)).map(run => run.text).join(" ").words().list().join(" ")
+}
+
+test "a word's wrong letters are red and underlined on each page, and its blanks are yellow" {
+  (groups, wrong, blank) = each<(List<Str>, Str, Str)>(
+    ([down, enter], "P P X X", "_ 1"),  // PEN, PEX and T_X, and the last one's count of blanks
+    ([down, enter, end, enter], "X", "__ __ 4"),  // A__ and __X, and Gus's count of blanks
+    ([enter, enter, end, enter], "P P X P X", ""),  // The grid's P, and then CAP, BEX and PEX
+  )
+  expect styled_after(groups, style => style.color == :red and style.underline) == wrong
+  expect styled_after(groups, style => style.color == :yellow) == blank
 }
 
 test "the correct answer and unfinished ones can be opened too" {
