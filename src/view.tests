@@ -1,11 +1,14 @@
 // A Session runs the view with no terminal.
 import extra/tui { Frame, Style }
 import ./fixture { small_round }
+import ./model
+import ./word_list { WordList }
 
 const up = "\x1b[A"
 const down = "\x1b[B"
 const right = "\x1b[C"
 const left = "\x1b[D"
+const home = "\x1b[H"
 const end = "\x1b[F"
 const enter = "\r"
 const escape = "\x1b"
@@ -254,4 +257,95 @@ test "no keys or clicks lead to a page that can't be drawn" (choices: List<u8>) 
     expect render(round, edit session, edit state).text().starts_with("final")
     expect state.page is :entries or not state.is_typing_query
   }
+}
+
+// Returns the rows of the table in the panel that has this title, with single spaces.
+fn table_in(frame: Frame, title: Str) -> List<Text> {
+  lines = frame.text().lines().map(line => "{line}")
+  top = lines.find_where(line => line.contains("╭ {title}")) else return []
+  var rows = List<Text>()
+  for line in lines[top + 2..] {
+    inside = line.split_text("│").get(1) else break
+    if not inside.is_blank() { rows.push(inside.words().list().join(" ")) }
+  }
+
+  rows
+}
+
+// Cuts the verdict that follows a row's first cells down to whether it's defensible.
+fn with_flags(rows: [Text], cell_count: Size) -> List<Text> {
+  rows.map(row => {
+    flag = if row.contains("defensible") { " defensible" } else { "" }
+    row.words().list()[..cell_count].join(" ") + flag
+  })
+}
+
+table Slip   | symbol: Str {
+  in_a_word  | "P"
+  in_no_word | "X"
+  left_blank | "_"
+}
+
+// With few slips in each grid, contestants often give the same answer.
+type Slips = List<(u8, Slip)> where it.size <= 4
+type Field = List<Slips> where 1 <= it.size <= 8
+
+fn grid_with(slips: Slips) -> Text {
+  var squares = model.solution.chars.map(char => "{char}")
+  for (position, slip) in slips { squares[position % 9] = slip.symbol }
+  squares.join("")
+}
+
+fn round_with(grids: [Text]) -> Round {
+  names = List.filled_by(grids.size, index => model.name_of(index))
+  rows = grids.map(grid => "{grid[..3]} {grid[3..6]} {grid[6..]}")
+  base = fixture.round_of(
+    fixture.solution_text,
+    List.filled_by(grids.size, index => (names[index][..], rows[index][..])),
+  )
+  written = grids.flat_map(grid => model.clues.map(clue => clue.word(grid)))
+  words = WordList.parse(written.filter(word => model.is_listed(word)).join("\n"))
+  Round.new(base.puzzle, base.clues, base.contestants, words)
+}
+
+const tall_screen = (80, 40)
+
+test "the first page has a plain model's figures" (field: Field) {
+  grids = field.map(slips => grid_with(slips))
+  round = round_with(grids)
+  expect lines_of(frame_after(round, tall_screen, []))[1] == model.totals_line(grids)
+  for keys in ["", "d"] {
+    expect table_in(frame_after(round, tall_screen, [keys]), "Grids that missed")
+      == model.entry_rows(grids, is_defensible_only: keys == "d")
+  }
+}
+
+test "the pages on the way to a grid have a plain model's figures" (
+  field: Field,
+  entry: u8,
+  giver: u8,
+) {
+  grids = field.map(slips => grid_with(slips))
+  round = round_with(grids)
+  (row, index) = (entry % model.clues.size, giver % grids.size)
+  (clue, grid) = (model.clues[row], grids[index])
+  word = clue.word(grid)
+
+  var keys = "sss{down.repeat(row)}{enter}"
+  expect table_in(frame_after(round, tall_screen, [keys]), "Answers given")
+    == model.answer_rows(grids, clue)
+
+  answer_row = model.answers(grids, clue).find(word) else panic("its answer is listed")
+  keys += "{home}{down.repeat(answer_row)}{enter}"
+  opened = frame_after(round, tall_screen, [keys])
+  expect table_in(opened, "What it did") == model.crossing_rows(grids, clue, word).first_items(8)
+  expect with_flags(table_in(opened, "Grids that have it"), 3)
+    == model.attempt_rows(grids, clue, word)
+
+  grid_row = model.attempts(grids, clue, word).find(index) else panic("its grid is listed")
+  keys += "{down.repeat(grid_row)}{enter}"
+  shown = frame_after(round, tall_screen, [keys])
+  expect lines_of(shown)[0].ends_with("{word} › {model.name_of(index)}")
+  expect shown.text().lines()[2..5].map(line => line[..6].replace(" ", "")).join("") == grid
+  expect with_flags(table_in(shown, "Entries"), 2) == model.missed_rows(grid, clue)
 }

@@ -1,0 +1,138 @@
+// A plain model of the pages' tables, for the puzzle in fixture.tests. It works on text, and shares
+// no code with the program. A grid is its nine squares in reading order, with _ for a blank.
+
+pub const solution = "CATAREBEN"
+
+pub data Clue { label: Text, text: Text, positions: List<Int> }
+
+pub const clues: List<Clue> = [
+  Clue { label: "1A", text: "Tom, for one", positions: [0, 1, 2] },
+  Clue { label: "4A", text: "Exist", positions: [3, 4, 5] },
+  Clue { label: "5A", text: "Big London bell", positions: [6, 7, 8] },
+  Clue { label: "1D", text: "Taxi", positions: [0, 3, 6] },
+  Clue { label: "2D", text: "Land unit", positions: [1, 4, 7] },
+  Clue { label: "3D", text: "Perfect score", positions: [2, 5, 8] },
+]
+
+pub fn Clue.word(self, grid: Str) -> Text { @positions.map(at => "{Char(grid[at])}").join("") }
+
+// The word list has every word that has no X.
+pub fn is_listed(word: Str) -> Bool { not word.has('X') and not word.has('_') }
+
+fn is_wrong(grid: Str, at: Int) -> Bool { grid[at] != '_' and grid[at] != solution[at] }
+fn wrong_in(grid: Str, clue: Clue) -> Int { clue.positions.count(at => is_wrong(grid, at)) }
+
+fn wrong_squares(grid: Str) -> Int {
+  List.filled_by(grid.size, at => at).count(at => is_wrong(grid, at))
+}
+
+fn is_defensible(grid: Str, start: Clue) -> Bool {
+  var squares = start.positions.filter(at => is_wrong(grid, at))
+  for _ in clues {
+    for clue in clues {
+      if not clue.positions.any(at => squares.has(at)) { continue }
+      if not is_listed(clue.word(grid)) { return false }
+      squares += clue.positions.filter(at => is_wrong(grid, at))
+    }
+  }
+
+  not squares.is_empty()
+}
+
+fn cell(count: Int) -> Text {
+  if count == 0 { "·" } else { "{count}" }
+}
+
+// A verdict shows only if it's defensible, since a refusal may have several true reasons.
+fn flag(grid: Str, clue: Clue) -> Str {
+  if is_defensible(grid, clue) { " defensible" } else { "" }
+}
+
+pub fn totals_line(grids: [Text]) -> Text {
+  wrong = grids.sum(grid => wrong_squares(grid)).with_noun("wrong square", "wrong squares")
+  blank = grids.sum(grid => grid.count("_")).with_noun("blank square", "blank squares")
+  perfect = grids.count(grid => grid == solution)
+  "{grids.size.with_noun("grid", "grids")}, {perfect} perfect. In all: {wrong}, {blank}."
+}
+
+pub fn entry_rows(grids: [Text], is_defensible_only: Bool) -> List<Text> {
+  clues
+    .filter(clue => not is_defensible_only or grids.any(grid => is_defensible(grid, clue)))
+    .sorted_by(clue => grids.count(grid => clue.word(grid) == clue.word(solution)))
+    .map(clue => {
+      counts = [
+        grids.count(grid => clue.word(grid) != clue.word(solution)),
+        grids.count(grid => wrong_in(grid, clue) > 0),
+        grids.count(grid => clue.word(grid).has('_')),
+        grids.count(grid => is_defensible(grid, clue)),
+      ]
+      "{clue.label} {clue.word(solution)} {clue.text} {counts.map(count => cell(count)).join(" ")}"
+    })
+}
+
+pub fn givers(grids: [Text], clue: Clue, word: Str) -> List<Text> {
+  grids.filter(grid => clue.word(grid) == word)
+}
+
+pub fn answers(grids: [Text], clue: Clue) -> List<Text> {
+  Set.of(grids.map(grid => clue.word(grid)))
+    .keys()
+    .sorted()
+    .sorted_by(word => -givers(grids, clue, word).size)
+}
+
+pub fn answer_rows(grids: [Text], clue: Clue) -> List<Text> {
+  answers(grids, clue).map(word => {
+    given = givers(grids, clue, word)
+    defensible = given.count(grid => is_defensible(grid, clue))
+    verdict: Text = if word == clue.word(solution) {
+      "correct"
+    } else if word.has('_') {
+      "unfinished"
+    } else if not is_listed(word) {
+      "not in the list"
+    } else if defensible == 0 {
+      "a word, but a crossing fails"
+    } else {
+      "defensible in {defensible} of {given.size}"
+    }
+
+    "{word} {given.size} {cell(wrong_in(given[0], clue))} {cell(word.count("_"))} {verdict}"
+  })
+}
+
+pub fn crossing_rows(grids: [Text], clue: Clue, word: Str) -> List<Text> {
+  given = givers(grids, clue, word)
+  clue.positions.filter(at => given[0][at] != solution[at]).flat_map(at => {
+    other = clues.first_where(each => each != clue and each.positions.has(at))
+      else panic("two entries cross in every square")
+    answers(given, other).map(became => {
+      count = givers(given, other, became).size
+      listed = if is_listed(became) { "yes" } else { "no" }
+      "{other.label} {other.word(solution)} {became} {count} {listed} {other.text}"
+    })
+  })
+}
+
+// Returns the indexes of the grids that have an answer, in the order that they're listed.
+pub fn attempts(grids: [Text], clue: Clue, word: Str) -> List<Int> {
+  given =
+    List.filled_by(grids.size, index => index).filter(index => clue.word(grids[index]) == word)
+  given.filter(index => is_defensible(grids[index], clue))
+    + given.filter(index => not is_defensible(grids[index], clue))
+}
+
+pub fn name_of(index: Int) -> Text { "No.{index}" }
+
+pub fn attempt_rows(grids: [Text], clue: Clue, word: Str) -> List<Text> {
+  attempts(grids, clue, word).map(index => {
+    grid = grids[index]
+    "{name_of(index)} {cell(wrong_squares(grid))} {cell(grid.count("_"))}{flag(grid, clue)}"
+  })
+}
+
+pub fn missed_rows(grid: Str, opened: Clue) -> List<Text> {
+  clues
+    .filter(clue => clue == opened or clue.word(grid) != clue.word(solution))
+    .map(clue => "{clue.label} {clue.word(grid)}{flag(grid, clue)}")
+}
