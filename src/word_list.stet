@@ -22,10 +22,17 @@ pub fn WordList.parse(text: Str) -> WordList {
 fn grid_spelling(phrase: Str) -> Text {
   var spelling = ""
   for char in unicode.nfc(phrase).chars {
-    if capital(char) is some(letter) { spelling.push_char(letter) }
+    if spelled_as(char) is some(kept) { spelling.push_char(kept) }
   }
 
   spelling
+}
+
+// Returns none for a space or punctuation. An accent that's still apart from its letter is kept,
+// though no square can hold it, since dropping it would list another word.
+fn spelled_as(char: Char) -> Char? {
+  is_accent = unicode.category(char) is :nonspacing_mark | :spacing_mark | :enclosing_mark
+  if is_accent { char } else { capital(char) }
 }
 
 pub fn WordList.has(self, word: [Square]) -> Bool {

@@ -16,6 +16,11 @@ test is_listed {
   "ANO", "año"            => false
 }
 
+test "an accent counts even if no single character has it" {
+  expect not is_listed("SPINAL", "spin\u{308}al")
+  expect not is_listed("ẸJA", "ẹ\u{301}ja")
+}
+
 test "a word with a blank is never listed" { expect not is_listed("C.T", "cat\nct\nc_t\nc.t") }
 
 test "a word is counted once" {
