@@ -29,6 +29,7 @@
   have is refused.
 - Spaces and empty lines in a grid are ignored, so a space is never a blank square.
 - Accents count: CAFÉ in the word list doesn't make CAFE a word.
+- A line of the word list may end in LF, CR LF or a lone CR.
 - The solution's own words aren't added to the word list.
 - A blank in an entry that an alternative changes makes it indefensible in that grid. Errors that no
   wrong letter ties to it make no difference.

@@ -5,11 +5,14 @@ import ./grid { Square, capital, spell }
 // Each word is spelled as it would be in a grid.
 pub type WordList { pub readonly spellings: Set<Text> }
 
+// A lone CR ends a line too, or a list that has those would be read as one long phrase.
+const line_ends = ascii_set("\r\n")
+
 // Reads a word or a phrase from each line. A line that begins with # is a comment, and what follows
 // a semicolon or a tab is a score, as in constructors' lists.
 pub fn WordList.parse(text: Str) -> WordList {
   var spellings = Set<Text>()
-  for untrimmed in text.lines() {
+  for untrimmed in text.split_in(line_ends) {
     line = untrimmed.trim()
     if line.starts_with("#") { continue }
     spelling = grid_spelling(line.cut(';').0.cut('\t').0)

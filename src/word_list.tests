@@ -21,6 +21,12 @@ test "an accent counts even if no single character has it" {
   expect not is_listed("ẸJA", "ẹ\u{301}ja")
 }
 
+test "a line can end in a lone CR" {
+  list = "# words\rcat\rdog\r"
+  expect is_listed("CAT", list) and is_listed("DOG", list)
+  expect not is_listed("CATDOG", "cat\rdog")
+}
+
 test "a word with a blank is never listed" { expect not is_listed("C.T", "cat\nct\nc_t\nc.t") }
 
 test "a word is counted once" {
