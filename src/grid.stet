@@ -30,6 +30,8 @@ pub fn Square.symbol(self) -> Char {
 }
 
 pub fn spell(squares: [Square]) -> Text {
+  claim result.char_list() == squares.map(square => square.symbol())
+
   var text = ""
   for square in squares { text.push_char(square.symbol()) }
   text

@@ -8,18 +8,32 @@ pub type WordList { pub readonly spellings: Set<Text> }
 // A lone CR ends a line too, or a list that has those would be read as one long phrase.
 const line_ends = ascii_set("\r\n")
 
-// Reads a word or a phrase from each line. A line that begins with # is a comment, and what follows
-// a semicolon or a tab is a score, as in constructors' lists.
+// Reads a word or a phrase from each line.
 pub fn WordList.parse(text: Str) -> WordList {
+  // No line's word is lost, and no other word is added.
+  claim every line in text.split_in(line_ends) {
+    if spelling_on(line) is some(spelling) { result.spellings.has(spelling) }
+  }
+
+  claim every spelling in result.spellings {
+    any line in text.split_in(line_ends) { spelling_on(line) == spelling }
+  }
+
   var spellings = Set<Text>()
-  for untrimmed in text.split_in(line_ends) {
-    line = untrimmed.trim()
-    if line.starts_with("#") { continue }
-    spelling = grid_spelling(line.cut(';').0.cut('\t').0)
-    if not spelling.is_empty() { spellings.add(spelling) }
+  for line in text.split_in(line_ends) {
+    if spelling_on(line) is some(spelling) { spellings.add(spelling) }
   }
 
   WordList { spellings }
+}
+
+// A line that begins with # is a comment, and what follows a semicolon or a tab is a score, as in
+// constructors' lists.
+fn spelling_on(untrimmed: Str) -> Text? {
+  line = untrimmed.trim()
+  if line.starts_with("#") { return none }
+  spelling = grid_spelling(line.cut(';').0.cut('\t').0)
+  if spelling.is_empty() { none } else { spelling }
 }
 
 fn grid_spelling(phrase: Str) -> Text {
@@ -39,7 +53,25 @@ fn spelled_as(char: Char) -> Char? {
 }
 
 pub fn WordList.has(self, word: [Square]) -> Bool {
+  // **A word is in the list when one of the list's words has just its letters.**
+  claim result == any spelling in @spellings { spells(spelling, word) }
   claim if word.has(:blank) { not result }
 
-  not word.has(:blank) and @spellings.has(spell(word))
+  if word.any(square => square is not :letter(_)) { return false }
+  written = spell(word)
+
+  // No other text has the same characters.
+  prove every spelling in @spellings {
+    if spells(spelling, word) { spelling == written }
+  } by {
+    prove spelling.char_list() == written.char_list()
+    utf8_back(spelling, written)
+  }
+
+  @spellings.has(written)
+}
+
+pub spec fn spells(spelling: Str, word: [Square]) -> Bool {
+  letters = spelling.char_list()
+  word.size == letters.size and every at, letter in letters { word[at] == :letter(letter) }
 }
