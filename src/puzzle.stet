@@ -1,5 +1,6 @@
 // The solution, and the entries that its black squares divide it into.
 import ./grid { Grid, Square }
+import ./numbering
 import ./problem { Problem }
 
 pub table Direction | title: Str | initial: Str {
@@ -36,6 +37,8 @@ pub type Puzzle {
   claim @entries_at.size == @solution.squares.size
   claim are_inside(@entries, @solution.squares.size)
   claim is_index_of(@entries, @entries_at)
+  // **The entries have the numbers that they'd have in the printed puzzle.**
+  claim numbering.is_as_printed(@solution, @entries)
 
 pub spec fn are_inside(entries: [Entry], square_count: Int) -> Bool {
   every entry in entries {
@@ -53,6 +56,11 @@ pub spec fn is_index_of(entries: [Entry], entries_at: [List<EntryId>]) -> Bool {
 }
 
 pub fn Puzzle.new(take solution: Grid) -> Puzzle {
+  claim if succeeds { result.solution == solution }
+  claim succeeds
+    == (not solution.squares.has(:blank)
+      and any position in 0..solution.squares.size { numbering.has_number(solution, position) })
+
   if solution.squares.find(:blank) is some(position) {
     fail Problem { message: "{solution.place(position)}: a solution can't have a blank square" }
   }
@@ -72,7 +80,9 @@ pub fn Puzzle.solution_to(self, id: EntryId) -> List<Square> { @entries[id].word
 
 // Returns the positions from `start` up to the next black square or the edge.
 fn run_from(grid: Grid, start: Size, direction: Direction) -> List<Size> {
+  proved require start < grid.squares.size
   claim every position in result { position < grid.squares.size }
+  claim numbering.is_run(grid, start, direction, result)
 
   (step, end) = match direction {
     :across => (1, (grid.row_of(start) + 1) * grid.width)
@@ -89,6 +99,9 @@ fn run_from(grid: Grid, start: Size, direction: Direction) -> List<Size> {
 }
 
 fn follows_white_square(grid: Grid, position: Size, direction: Direction) -> Bool {
+  proved require position < grid.squares.size
+  claim result == numbering.is_white_at(grid, position, direction, -1)
+
   match direction {
     :across => grid.column_of(position) > 0 and grid.squares[position - 1] is not :black
     :down => position >= grid.width and grid.squares[position - grid.width] is not :black
@@ -99,9 +112,25 @@ fn follows_white_square(grid: Grid, position: Size, direction: Direction) -> Boo
 // number, in reading order.
 fn number_entries(grid: Grid) -> List<Entry> {
   claim are_inside(result, grid.squares.size)
+  claim numbering.is_as_printed(grid, result)
 
   var entries = List<Entry>(), number: Size = 1
   for start in 0..grid.squares.size {
+    invariant number == numbering.number_at(grid, start)
+    invariant every entry in entries {
+      numbering.is_entry_of(grid, entry) and entry.number < number
+    }
+
+    invariant every earlier in 0..start {
+      every direction: Direction { numbering.is_covered(grid, entries, earlier, direction) }
+    }
+
+    invariant every j in 0..entries.size {
+      every i in 0..j {
+        entries[i].number != entries[j].number or entries[i].direction != entries[j].direction
+      }
+    }
+
     count_before = entries.size
     for direction in Direction.all {
       if follows_white_square(grid, start, direction) { continue }
@@ -112,7 +141,7 @@ fn number_entries(grid: Grid) -> List<Entry> {
     if entries.size > count_before { number += 1 }
   }
 
-  entries.sorted_by(entry => Int(entry.direction))
+  entries.sorted_by(entry => (Int(entry.direction), entry.number))
 }
 
 fn index_by_position(entries: [Entry], square_count: Size) -> List<List<EntryId>> {
