@@ -20,8 +20,14 @@ pub fn Entry.title(self) -> Text { "{@number}-{@direction.title}" }
 pub fn Entry.word_in(self, grid: Grid) -> List<Square> {
   claim result.size == @positions.size
   claim every index, position in @positions { result[index] == grid.squares[position] }
+  claim result == written_in(self, grid)
 
   @positions.map(position => grid.squares[position])
+}
+
+// The same for claims, which need a value even for a grid that's too small.
+pub spec fn written_in(entry: Entry, grid: Grid) -> [Square] {
+  entry.positions.map(position => grid.squares.get(position) else :black)
 }
 
 // An index into `Puzzle.entries`.

@@ -4,8 +4,8 @@
 // wrong letter, which changes a third. An *alternative* is all that is tied together in that way.
 import ./grid { Grid }
 import ./marking { is_wrong_letter, mark }
-import ./puzzle { EntryId, Puzzle }
-import ./word_list { WordList }
+import ./puzzle { EntryId, Puzzle, written_in }
+import ./word_list { WordList, is_in_list }
 
 pub type Verdict =
   // The entry is right, or only has blanks, so it offers no alternative.
@@ -21,12 +21,18 @@ pub fn judge(puzzle: Puzzle, words: WordList, grid: Grid, start: EntryId) -> Ver
   require grid.squares.size == puzzle.solution.squares.size, start < puzzle.entries.size
 
   claim (result is :no_wrong_letter) == not are_tied(puzzle, grid, start, start)
+  claim (result is :defensible(_)) == is_defensible(puzzle, words, grid, start)
 
   // **Defensible only when every entry it changes is in the word list.**
   claim if result is :defensible(ids) {
     ids.has(start)
       and is_closed(puzzle, grid, ids)
       and every id in ids { is_listed(puzzle, words, grid, id) }
+  }
+
+  // The verdict names no entry that the alternative leaves alone.
+  claim if result is :defensible(ids) {
+    every id in ids { is_changed_with(puzzle, grid, start, id) }
   }
 
   // An alternative is never refused over a word that's in the list, or that it doesn't change.
@@ -108,5 +114,13 @@ pub spec fn is_changed_with(puzzle: Puzzle, grid: Grid, start: EntryId, id: Entr
 }
 
 pub spec fn is_listed(puzzle: Puzzle, words: WordList, grid: Grid, id: EntryId) -> Bool {
-  id < puzzle.entries.size and words.has(puzzle.entries[id].word_in(grid))
+  id < puzzle.entries.size and is_in_list(words, written_in(puzzle.entries[id], grid))
+}
+
+// Whether the entry has a wrong letter, and every entry that its alternative changes is listed.
+pub spec fn is_defensible(puzzle: Puzzle, words: WordList, grid: Grid, start: EntryId) -> Bool {
+  opaque
+  are_tied(puzzle, grid, start, start) and every id in 0..puzzle.entries.size {
+    if is_changed_with(puzzle, grid, start, id) { is_listed(puzzle, words, grid, id) }
+  }
 }

@@ -53,8 +53,7 @@ fn spelled_as(char: Char) -> Char? {
 }
 
 pub fn WordList.has(self, word: [Square]) -> Bool {
-  // **A word is in the list when one of the list's words has just its letters.**
-  claim result == any spelling in @spellings { spells(spelling, word) }
+  claim result == is_in_list(self, word)
   claim if word.has(:blank) { not result }
 
   if word.any(square => square is not :letter(_)) { return false }
@@ -71,7 +70,12 @@ pub fn WordList.has(self, word: [Square]) -> Bool {
   @spellings.has(written)
 }
 
-pub spec fn spells(spelling: Str, word: [Square]) -> Bool {
+// **A word is in the list when one of the list's words has just its letters.**
+pub spec fn is_in_list(words: WordList, word: [Square]) -> Bool {
+  any spelling in words.spellings { spells(spelling, word) }
+}
+
+spec fn spells(spelling: Str, word: [Square]) -> Bool {
   letters = spelling.char_list()
   word.size == letters.size and every at, letter in letters { word[at] == :letter(letter) }
 }
