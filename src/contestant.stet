@@ -1,6 +1,6 @@
 // A contestant's grid, once it has been checked against the solution and marked.
 import ./grid { Grid }
-import ./marking { Errors, is_wrong_letter }
+import ./marking { Errors, are_errors_in }
 
 pub type Contestant {
   pub readonly name: Text,
@@ -14,10 +14,7 @@ pub fn Contestant.new(name: Str, grid: Grid, solution: Grid) -> Contestant {
   // The errors are counted over the grid's squares and not over its entries, so **a wrong square
   // counts once.**
   claim if succeeds {
-    result.grid == grid
-      and result.errors.blank == grid.squares.count(square => square is :blank)
-      and result.errors.wrong == range_list(0, grid.squares.size)
-        .count(at => is_wrong_letter(solution.squares[at], grid.squares[at]))
+    result.grid == grid and are_errors_in(solution.squares, grid.squares, result.errors)
   }
 
   marking.check_shape(solution, grid)

@@ -24,14 +24,25 @@ pub data Errors { wrong: Size = 0, blank: Size = 0 }
 
 pub fn Errors.is_perfect(self) -> Bool { @wrong == 0 and @blank == 0 }
 
+pub spec fn wrong_letters(expected: [Square], given: [Square]) -> Int {
+  range_list(0, given.size)
+    .count(at => at < expected.size and is_wrong_letter(expected[at], given[at]))
+}
+
+pub spec fn blanks(given: [Square]) -> Int { given.count(square => square is :blank) }
+
+pub spec fn are_errors_in(expected: [Square], given: [Square], errors: Errors) -> Bool {
+  expected.size == given.size
+    and errors.wrong == wrong_letters(expected, given)
+    and errors.blank == blanks(given)
+}
+
 // Counts the errors in a word, or in a whole grid.
 pub fn count_errors(expected: [Square], given: [Square]) -> Errors {
   require expected.size == given.size
 
   // **A wrong square counts once,** and **blanks are counted separately.**
-  claim result.wrong
-    == range_list(0, given.size).count(at => is_wrong_letter(expected[at], given[at]))
-  claim result.blank == given.count(square => square is :blank)
+  claim are_errors_in(expected, given, result)
 
   // Nobody is charged for more wrong letters than they wrote, or for copying the solution.
   claim result.wrong <= given.count(square => square is :letter(_))

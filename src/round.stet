@@ -1,10 +1,11 @@
 // A round's puzzle and grids, and how the contestants fared on each entry.
 import ./contestant { Contestant }
+import ./figures { givers_of, is_true_answer, word_at }
 import ./grid { Square }
 import ./marking { Errors, count_errors }
 import ./puzzle { EntryId, Puzzle }
 import ./tally { Tally }
-import ./verdict { Verdict, judge }
+import ./verdict { Verdict, is_defensible, judge }
 import ./word_list { WordList }
 
 // One grid that has an answer. `contestant` is an index into `Round.contestants`.
@@ -88,6 +89,10 @@ fn judge_answer(
   id: EntryId,
   group: Tally,
 ) -> Answer {
+  proved require group.writers.size > 0
+    and group.writers == givers_of(puzzle, contestants, id, group.word)
+  claim is_true_answer(puzzle, words, contestants, id, result)
+
   // An answer is flagged for just those grids in which its alternative is defensible.
   claim result.word == group.word and result.attempts.size == group.writers.size
   claim result.defensible_count
@@ -102,6 +107,13 @@ fn judge_answer(
     verdict: judge(puzzle, words, contestants[contestant].grid, id),
   })
 
+  prove attempts.map(attempt => Int(attempt.contestant)) == group.writers
+  prove attempts.count(attempt => attempt.verdict is :defensible(_))
+    == group.writers.count(index => is_defensible(puzzle, words, contestants[index].grid, id))
+  prove attempts.count(attempt => attempt.verdict is :defensible(_)) == contestants.count(
+    contestant => word_at(puzzle, id, contestant.grid) == group.word
+      and is_defensible(puzzle, words, contestant.grid, id)
+  )
   attempts.sort_by(attempt => attempt.verdict is not :defensible(_))
 
   Answer {

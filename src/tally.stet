@@ -23,22 +23,35 @@ pub fn by_frequency(words: [List<Square>]) -> List<Tally> {
     }
   }
 
-  var writers_of = Map<List<Square>, List<Size>>()
+  // Nobody is counted twice, no word has two tallies, and none has a tally that nobody wrote.
+  claim every tally in result {
+    tally.writers == writers_of(words, tally.word) and tally.writers.size > 0
+  }
+
+  claim result.all_distinct(tally => tally.word)
+  claim every j in 0..result.size {
+    every i in 0..j { result[i].writers.size >= result[j].writers.size }
+  }
+
+  var groups = Map<List<Square>, List<Size>>()
   for writer, word in words {
-    invariant writers_of.entry_list().sum(group => group.value.size) == writer
+    invariant groups.entry_list().sum(group => group.value.size) == writer
     invariant every earlier in 0..writer {
-      writers_of.get(words[earlier]) is some(writers) and writers.has(earlier)
+      groups.get(words[earlier]) is some(writers) and writers.has(earlier)
     }
 
-    invariant every key, writers in writers_of {
+    invariant every key, writers in groups {
       every earlier in writers { earlier < words.size and words[earlier] == key }
     }
 
-    writers_of.get_or_insert(word, []).push(writer)
+    invariant every key, writers in groups {
+      writers == range_list(0, writer).filter(earlier => words[earlier] == key) and writers.size > 0
+    }
+
+    groups.get_or_insert(word, []).push(writer)
   }
 
-  var tallies =
-    writers_of.entry_list().map(group => Tally { word: group.key, writers: group.value })
+  var tallies = groups.entry_list().map(group => Tally { word: group.key, writers: group.value })
   prove tallies.sum(tally => tally.writers.size) == words.size
   prove every writer in 0..words.size {
     any tally in tallies { tally.writers.has(writer) }
@@ -46,4 +59,8 @@ pub fn by_frequency(words: [List<Square>]) -> List<Tally> {
 
   tallies.sort_by(tally => (-tally.writers.size, spell(tally.word)))
   tallies
+}
+
+pub spec fn writers_of(words: [List<Square>], word: [Square]) -> [Int] {
+  range_list(0, words.size).filter(writer => words[writer] == word)
 }

@@ -1,0 +1,49 @@
+// What each figure that a judge reads has to be, in terms of the contestants' own grids. These
+// definitions are only for claims, and share no code with the counting in round.stet.
+import ./contestant { Contestant }
+import ./grid { Grid, Square }
+import ./marking { are_errors_in }
+import ./puzzle { EntryId, Puzzle, written_in }
+import ./round { Answer }
+import ./verdict { is_defensible }
+import ./word_list { WordList }
+
+pub spec fn word_at(puzzle: Puzzle, id: EntryId, grid: Grid) -> [Square] {
+  if puzzle.entries.get(id) is some(entry) { written_in(entry, grid) } else { [] }
+}
+
+// The indexes of the contestants who wrote this word in the entry.
+pub spec fn givers_of(
+  puzzle: Puzzle,
+  contestants: [Contestant],
+  id: EntryId,
+  word: [Square],
+) -> [Int] {
+  range_list(0, contestants.size)
+    .filter(index => word_at(puzzle, id, contestants[index].grid) == word)
+}
+
+// The answer lists just those who gave it, each once, and is flagged for just those grids in which
+// its alternative is defensible.
+pub spec fn is_true_answer(
+  puzzle: Puzzle,
+  words: WordList,
+  contestants: [Contestant],
+  id: EntryId,
+  answer: Answer,
+) -> Bool {
+  answer.attempts.size > 0
+    and is_permutation(
+      answer.attempts.map(attempt => Int(attempt.contestant)),
+      givers_of(puzzle, contestants, id, answer.word),
+    )
+    and are_errors_in(word_at(puzzle, id, puzzle.solution), answer.word, answer.errors)
+    and (every attempt in answer.attempts {
+      contestants.get(attempt.contestant) is some(giver)
+        and (attempt.verdict is :defensible(_)) == is_defensible(puzzle, words, giver.grid, id)
+    })
+    and answer.defensible_count == contestants.count(
+      contestant => word_at(puzzle, id, contestant.grid) == answer.word
+        and is_defensible(puzzle, words, contestant.grid, id)
+    )
+}
