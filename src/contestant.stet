@@ -14,9 +14,15 @@ pub fn Contestant.new(name: Str, grid: Grid, solution: Grid) -> Contestant {
   // The errors are counted over the grid's squares and not over its entries, so **a wrong square
   // counts once.**
   claim if succeeds {
-    result.grid == grid and are_errors_in(solution.squares, grid.squares, result.errors)
+    result.name == name and result.grid == grid and is_marked(result, solution)
   }
 
   marking.check_shape(solution, grid)
   Contestant { name, grid, errors: marking.count_errors(solution.squares, grid.squares) }
+}
+
+// Whether the grid fits this solution, and its errors were counted against it.
+pub spec fn is_marked(contestant: Contestant, solution: Grid) -> Bool {
+  marking.has_shape_of(solution, contestant.grid)
+    and are_errors_in(solution.squares, contestant.grid.squares, contestant.errors)
 }

@@ -8,7 +8,7 @@ import ./puzzle { EntryId }
 import ./round { Round }
 
 pub fn show(round: Round, edit state: App) {
-  perfect = round.contestants.count(contestant => contestant.errors.is_perfect())
+  perfect = round.perfect_count()
   totals = looks.errors_text(round.total_errors())
   ui.label("{grids_text(round.contestants.size)}, {perfect} perfect. In all: {totals}.")
 

@@ -1,7 +1,7 @@
 // Reads a round from its files.
 import io
 import ./clues
-import ./contestant { Contestant }
+import ./contestant { Contestant, is_marked }
 import ./grid { Grid }
 import ./problem { Problem }
 import ./puzzle { Puzzle }
@@ -30,6 +30,10 @@ pub fn read_round(folder: Path, word_file: Path) -> Round {
 
 // Reports every bad grid, and not just the first, so that they can all be mended at once.
 fn read_contestants(folder: Path, solution: Grid) -> List<Contestant> {
+  claim if succeeds {
+    every contestant in result { is_marked(contestant, solution) }
+  }
+
   file_names = io.list_names(folder) catch e { fail Refusal { lines: [e.unquoted()] } }
   var contestants = List<Contestant>(), lines = List<Text>()
   for file_name in file_names {
@@ -48,6 +52,8 @@ fn read_contestants(folder: Path, solution: Grid) -> List<Contestant> {
 }
 
 fn read_contestant(folder: Path, file_name: Str, solution: Grid) -> Contestant {
+  claim if succeeds { is_marked(result, solution) }
+
   path: Path = "{folder}/{file_name}"
 
   // Skipping such a file could lose a contestant, and reading it could count a backup as another.

@@ -40,6 +40,7 @@ pub type Puzzle {
   // For each position, the entries that run through it.
   pub readonly entries_at: List<List<EntryId>>,
 }
+  claim not @solution.squares.has(:blank)
   claim @entries_at.size == @solution.squares.size
   claim are_inside(@entries, @solution.squares.size)
   claim is_index_of(@entries, @entries_at)

@@ -1,8 +1,10 @@
 // A round's puzzle and grids, and how the contestants fared on each entry.
-import ./contestant { Contestant }
-import ./figures { givers_of, is_true_answer, word_at }
+part proofs/round
+
+import ./contestant { Contestant, is_marked }
+import ./figures { are_true_answers, givers_of, is_true_answer, is_true_report, word_at }
 import ./grid { Square }
-import ./marking { Errors, count_errors }
+import ./marking { Errors, blanks, count_errors, has_shape_of, wrong_letters }
 import ./puzzle { EntryId, Puzzle }
 import ./tally { Tally }
 import ./verdict { Verdict, is_defensible, judge }
@@ -44,6 +46,10 @@ pub type Round {
   pub readonly clues: List<Text>,
   pub readonly reports: List<Report>,
 }
+  claim @clues.size == @puzzle.entries.size and @reports.size == @puzzle.entries.size
+  claim every contestant in @contestants { is_marked(contestant, @puzzle.solution) }
+  // **Every entry's figures and answers are those of the contestants' grids.**
+  claim every id, report in @reports { is_true_report(@puzzle, @words, @contestants, id, report) }
 
 pub fn Round.new(
   take puzzle: Puzzle,
@@ -52,22 +58,45 @@ pub fn Round.new(
   take words: WordList,
 ) -> Round {
   require clues.size == puzzle.entries.size
+  proved require every contestant in contestants { is_marked(contestant, puzzle.solution) }
+  claim result.puzzle == puzzle and result.clues == clues and result.contestants == contestants
+  claim identical(result.words, words)
 
   reports = List.filled_by(puzzle.entries.size, id => report_on(puzzle, words, contestants, id))
   Round { puzzle, words, contestants, clues, reports }
 }
 
 pub fn Round.total_errors(self) -> Errors {
+  // The totals are of squares, so **a wrong square counts once,** and **blanks are counted apart.**
+  claim result.wrong
+    == @contestants.sum(each => wrong_letters(@puzzle.solution.squares, each.grid.squares))
+  claim result.blank == @contestants.sum(each => blanks(each.grid.squares))
+
   Errors {
     wrong: @contestants.sum(contestant => contestant.errors.wrong),
     blank: @contestants.sum(contestant => contestant.errors.blank),
   }
 }
 
+pub fn Round.perfect_count(self) -> Size {
+  claim result == @contestants.count(each => each.grid.squares == @puzzle.solution.squares)
+
+  prove every each in @contestants {
+    each.errors.is_perfect() == (each.grid.squares == @puzzle.solution.squares)
+  } by {
+    differs_only_by_errors(@puzzle.solution.squares, each.grid.squares)
+  }
+
+  @contestants.count(contestant => contestant.errors.is_perfect())
+}
+
 fn report_on(puzzle: Puzzle, words: WordList, contestants: [Contestant], id: EntryId) -> Report {
-  written = contestants.map(contestant => puzzle.entries[id].word_in(contestant.grid))
-  answers =
-    tally.by_frequency(written).map(group => judge_answer(puzzle, words, contestants, id, group))
+  proved require id < puzzle.entries.size
+  proved require every contestant in contestants { has_shape_of(puzzle.solution, contestant.grid) }
+  claim is_true_report(puzzle, words, contestants, id, result)
+
+  answers = judge_answers(puzzle, words, contestants, id)
+  proof answers_add_up(puzzle, words, contestants, id, answers)
 
   Report {
     missed: count_givers(answers, errors => not errors.is_perfect()),
@@ -76,6 +105,25 @@ fn report_on(puzzle: Puzzle, words: WordList, contestants: [Contestant], id: Ent
     defensible: answers.sum(answer => answer.defensible_count),
     answers,
   }
+}
+
+fn judge_answers(
+  puzzle: Puzzle,
+  words: WordList,
+  contestants: [Contestant],
+  id: EntryId,
+) -> List<Answer> {
+  proved require id < puzzle.entries.size
+  claim are_true_answers(puzzle, words, contestants, id, result)
+
+  written = contestants.map(contestant => puzzle.entries[id].word_in(contestant.grid))
+  prove every index, word in written { word == word_at(puzzle, id, contestants[index].grid) }
+  groups = tally.by_frequency(written)
+  prove every group in groups {
+    group.writers == givers_of(puzzle, contestants, id, group.word)
+  }
+
+  groups.map(group => judge_answer(puzzle, words, contestants, id, group))
 }
 
 fn count_givers(answers: [Answer], matches: fn(Errors) -> Bool) -> Size {
