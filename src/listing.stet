@@ -3,6 +3,7 @@ import unicode
 import ./grid { spell }
 import ./puzzle { EntryId }
 import ./round { Report, Round }
+import ./verdict { is_defensible }
 
 pub table Order | title: Str {
   missed        | "most missed first"
@@ -21,11 +22,39 @@ pub fn Listing.clear_filters(edit self) { self = Listing { order: @order } }
 
 // Entries that tie stay in the order of the clues.
 pub fn Listing.entries(self, round: Round) -> List<EntryId> {
+  // **No entry that's defensible in some grid is hidden,** unless the query leaves it out.
+  claim every id in 0..round.puzzle.entries.size {
+    result.has(id)
+      == (matches_query(round, id, unicode.name_key(@query))
+        and (not @is_defensible_only
+          or round.contestants.any(
+            each => is_defensible(round.puzzle, round.words, each.grid, id)
+          )))
+  }
+
+  claim every id in result { id < round.puzzle.entries.size }
+  claim every j in 0..result.size {
+    every i in 0..j { is_listed_before(round, @order, result[i], result[j]) }
+  }
+
   query = unicode.name_key(@query)
   round.puzzle.entry_ids()
     .filter(id => not @is_defensible_only or round.reports[id].defensible > 0)
-    .filter(id => query.words().all(term => matches(round, id, term)))
+    .filter(id => matches_query(round, id, query))
     .sorted_by(id => -rank(round.reports[id], @order))
+}
+
+spec fn is_listed_before(round: Round, order: Order, a: EntryId, b: EntryId) -> Bool {
+  first = round.reports.get(a) else return false
+  second = round.reports.get(b) else return false
+  lead = match order {
+    :missed => first.missed - second.missed
+    :wrong => first.wrong - second.wrong
+    :blank => first.blank - second.blank
+    :number => 0
+  }
+
+  lead > 0 or (lead == 0 and a < b)
 }
 
 fn rank(report: Report, order: Order) -> Size {
@@ -35,6 +64,10 @@ fn rank(report: Report, order: Order) -> Size {
     :blank => report.blank
     :number => 0
   }
+}
+
+fn matches_query(round: Round, id: EntryId, query: Str) -> Bool {
+  query.words().all(term => matches(round, id, term))
 }
 
 // An entry's name has to be given whole, so that 1A doesn't find 11A.
