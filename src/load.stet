@@ -9,11 +9,15 @@ import ./round { Round }
 import ./word_list { WordList }
 
 // Each line names a file, and says what's wrong with it.
-pub data Refusal { lines: List<Text> }
+pub data Refusal { lines: List<Text> } where not lines.is_empty()
 
 const byte_order_mark = "\u{feff}"
 
 pub fn read_round(folder: Path, word_file: Path) -> Round {
+  claim if succeeds {
+    any read_contestants(_, _) returned loaded { result.contestants == loaded }
+  }
+
   puzzle = parse_file("{folder}/solution.txt", text => Puzzle.new(Grid.parse(text)))
   entry_clues = parse_file("{folder}/clues.txt", text => clues.parse(text, puzzle.entries))
   contestants = read_contestants("{folder}/grids", puzzle.solution)
@@ -34,9 +38,22 @@ fn read_contestants(folder: Path, solution: Grid) -> List<Contestant> {
     every contestant in result { is_marked(contestant, solution) }
   }
 
+  // **No grid is left out:** there's a contestant for each of the folder's names that isn't hidden.
+  claim if succeeds {
+    any io.list_names(listed) returned names {
+      listed == folder
+        and result.map(each => "{each.name}.txt") == names.filter(name => not name.starts_with("."))
+    }
+  }
+
   file_names = io.list_names(folder) catch e { fail Refusal { lines: [e.unquoted()] } }
   var contestants = List<Contestant>(), lines = List<Text>()
-  for file_name in file_names {
+  for index, file_name in file_names {
+    invariant if lines.is_empty() {
+      contestants.map(each => "{each.name}.txt")
+        == file_names[..index].filter(name => not name.starts_with("."))
+    }
+
     if file_name.starts_with(".") { continue }
     contestant = read_contestant(folder, file_name, solution) catch refusal {
       lines += refusal.lines
@@ -52,7 +69,9 @@ fn read_contestants(folder: Path, solution: Grid) -> List<Contestant> {
 }
 
 fn read_contestant(folder: Path, file_name: Str, solution: Grid) -> Contestant {
-  claim if succeeds { is_marked(result, solution) }
+  claim if succeeds {
+    is_marked(result, solution) and "{result.name}.txt" == file_name
+  }
 
   path: Path = "{folder}/{file_name}"
 

@@ -12,6 +12,9 @@ import ./load
 import ./round { Round }
 import ./view
 
+// **Browsing never changes a file.**
+claim never uses files except [files.read]
+
 // Browses the wrong answers in a round of a crossword tournament.
 data Options {
   round: cli.File,  // a folder with solution.txt, clues.txt and grids/NAME.txt
