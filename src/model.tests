@@ -1,4 +1,4 @@
-// A plain model of the pages' tables, for the puzzle in fixture.tests. It works on text, and shares
+// A plain model of the pages, for the puzzle in fixture.tests. It works on text, and shares
 // no code with the program. A grid is its nine squares in reading order, with _ for a blank.
 
 pub const solution = "CATAREBEN"
@@ -15,6 +15,10 @@ pub const clues: List<Clue> = [
 ]
 
 pub fn Clue.word(self, grid: Str) -> Text { @positions.map(at => "{Char(grid[at])}").join("") }
+
+pub fn Clue.line(self) -> Text {
+  "{@label.replace("A", "-Across").replace("D", "-Down")}: {@text}"
+}
 
 // The word list has every word that has no X.
 pub fn is_listed(word: Str) -> Bool { not word.has('X') and not word.has('_') }
@@ -39,6 +43,8 @@ fn is_defensible(grid: Str, start: Clue) -> Bool {
   not squares.is_empty()
 }
 
+fn grids_text(count: Int) -> Text { count.with_noun("grid", "grids") }
+
 fn cell(count: Int) -> Text {
   if count == 0 { "·" } else { "{count}" }
 }
@@ -52,7 +58,7 @@ pub fn totals_line(grids: [Text]) -> Text {
   wrong = grids.sum(grid => wrong_squares(grid)).with_noun("wrong square", "wrong squares")
   blank = grids.sum(grid => grid.count("_")).with_noun("blank square", "blank squares")
   perfect = grids.count(grid => grid == solution)
-  "{grids.size.with_noun("grid", "grids")}, {perfect} perfect. In all: {wrong}, {blank}."
+  "{grids_text(grids.size)}, {perfect} perfect. In all: {wrong}, {blank}."
 }
 
 pub fn entry_rows(grids: [Text], is_defensible_only: Bool) -> List<Text> {
@@ -79,6 +85,18 @@ pub fn answers(grids: [Text], clue: Clue) -> List<Text> {
     .keys()
     .sorted()
     .sorted_by(word => -givers(grids, clue, word).size)
+}
+
+pub fn preview_line(grids: [Text], clue: Clue) -> Text {
+  wrong_grids = grids.filter(grid => wrong_in(grid, clue) > 0)
+  word = answers(wrong_grids, clue).first() else return "Nobody wrote a wrong letter here."
+  "Commonest wrong answer: {word}, in {grids_text(givers(grids, clue, word).size)}"
+}
+
+pub fn answer_line(grids: [Text], clue: Clue, word: Str) -> Text {
+  count = grids_text(givers(grids, clue, word).size)
+  if word == clue.word(solution) { return "{word} is correct, and is in {count}." }
+  "{word} for {clue.word(solution)}, in {count}."
 }
 
 pub fn answer_rows(grids: [Text], clue: Clue) -> List<Text> {

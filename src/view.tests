@@ -265,7 +265,8 @@ fn table_in(frame: Frame, title: Str) -> List<Text> {
   top = lines.find_where(line => line.contains("╭ {title}")) else return []
   var rows = List<Text>()
   for line in lines[top + 2..] {
-    inside = line.split_text("│").get(1) else break
+    without_scroll_bar = line.replace("┃", " ")
+    inside = without_scroll_bar.split_text("│").get(1) else break
     if not inside.is_blank() { rows.push(inside.words().list().join(" ")) }
   }
 
@@ -310,14 +311,56 @@ fn round_with(grids: [Text]) -> Round {
 
 const tall_screen = (80, 40)
 
-test "the first page has a plain model's figures" (field: Field) {
-  grids = field.map(slips => grid_with(slips))
+fn check_first_page(grids: [Text]) {
   round = round_with(grids)
   expect lines_of(frame_after(round, tall_screen, []))[1] == model.totals_line(grids)
   for keys in ["", "d"] {
-    expect table_in(frame_after(round, tall_screen, [keys]), "Grids that missed")
-      == model.entry_rows(grids, is_defensible_only: keys == "d")
+    frame = frame_after(round, tall_screen, [keys])
+    rows = model.entry_rows(grids, is_defensible_only: keys == "d")
+    expect table_in(frame, "Grids that missed each entry: {rows.size} of 6") == rows
+    expect frame.text().contains("{rows.size} of 6")
   }
+}
+
+// Opens the entry in this row of the clues, the answer that one grid has there, and then that grid.
+fn check_way_to_grid(grids: [Text], row: Size, index: Size) {
+  round = round_with(grids)
+  (clue, grid) = (model.clues[row], grids[index])
+  word = clue.word(grid)
+  solution_line = "Solution: {clue.word(model.solution)}"
+
+  var keys = "sss{down.repeat(row)}"
+  previewed = lines_of(frame_after(round, tall_screen, [keys]))
+  expect previewed.last_items(3)[..2] == [clue.line(), model.preview_line(grids, clue)]
+
+  keys += enter
+  answers = frame_after(round, tall_screen, [keys])
+  expect lines_of(answers)[1..3] == [clue.line(), solution_line]
+  expect table_in(answers, "Answers given") == model.answer_rows(grids, clue)
+
+  answer_row = model.answers(grids, clue).find(word) else panic("its answer is listed")
+  keys += "{home}{down.repeat(answer_row)}{enter}"
+  opened = frame_after(round, tall_screen, [keys])
+  expect lines_of(opened)[1..3] == [clue.line(), model.answer_line(grids, clue, word)]
+  expect with_flags(table_in(opened, "Grids that have it"), 3)
+    == model.attempt_rows(grids, clue, word)
+
+  crossings = model.crossing_rows(grids, clue, word)
+  expect table_in(opened, "What it did") == crossings.first_items(8)
+  expect table_in(frame_after(round, tall_screen, [keys, "\t", end]), "What it did")
+    == crossings.last_items(8)
+
+  grid_row = model.attempts(grids, clue, word).find(index) else panic("its grid is listed")
+  keys += "{down.repeat(grid_row)}{enter}"
+  shown = frame_after(round, tall_screen, [keys])
+  expect lines_of(shown)[0].ends_with("{word} › {model.name_of(index)}")
+  expect lines_of(shown).has(clue.line()) and lines_of(shown).has(solution_line)
+  expect shown.text().lines()[2..5].map(line => line[..6].replace(" ", "")).join("") == grid
+  expect with_flags(table_in(shown, "Entries"), 2) == model.missed_rows(grid, clue)
+}
+
+test "the first page has a plain model's figures" (field: Field) {
+  check_first_page(field.map(slips => grid_with(slips)))
 }
 
 test "the pages on the way to a grid have a plain model's figures" (
@@ -325,27 +368,29 @@ test "the pages on the way to a grid have a plain model's figures" (
   entry: u8,
   giver: u8,
 ) {
-  grids = field.map(slips => grid_with(slips))
-  round = round_with(grids)
-  (row, index) = (entry % model.clues.size, giver % grids.size)
-  (clue, grid) = (model.clues[row], grids[index])
-  word = clue.word(grid)
+  check_way_to_grid(
+    field.map(slips => grid_with(slips)),
+    entry % model.clues.size,
+    giver % field.size,
+  )
+}
 
-  var keys = "sss{down.repeat(row)}{enter}"
-  expect table_in(frame_after(round, tall_screen, [keys]), "Answers given")
-    == model.answer_rows(grids, clue)
+// Generated rounds seldom have these: an answer that's defensible in one grid of several, one with
+// more crossings than fit, and a commonest wrong answer that has two wrong letters, or a blank.
+const awkward_grids: List<Text> = [
+  "PPPAREBEN",
+  "PPPXXXBEN",
+  "PPP___BEN",
+  "PPPAREXXX",
+  "CATAREBEN",
+  "CATAREBEN",
+  "CATAREP_N",
+  "CATAREP_N",
+]
 
-  answer_row = model.answers(grids, clue).find(word) else panic("its answer is listed")
-  keys += "{home}{down.repeat(answer_row)}{enter}"
-  opened = frame_after(round, tall_screen, [keys])
-  expect table_in(opened, "What it did") == model.crossing_rows(grids, clue, word).first_items(8)
-  expect with_flags(table_in(opened, "Grids that have it"), 3)
-    == model.attempt_rows(grids, clue, word)
-
-  grid_row = model.attempts(grids, clue, word).find(index) else panic("its grid is listed")
-  keys += "{down.repeat(grid_row)}{enter}"
-  shown = frame_after(round, tall_screen, [keys])
-  expect lines_of(shown)[0].ends_with("{word} › {model.name_of(index)}")
-  expect shown.text().lines()[2..5].map(line => line[..6].replace(" ", "")).join("") == grid
-  expect with_flags(table_in(shown, "Entries"), 2) == model.missed_rows(grid, clue)
+test "every page of an awkward round has the model's figures" {
+  check_first_page(awkward_grids)
+  for row in 0..model.clues.size {
+    for index in 0..awkward_grids.size { check_way_to_grid(awkward_grids, row, index) }
+  }
 }
