@@ -24,6 +24,18 @@ test "wrong letters, blanks and the entry are each marked in their own way" {
   expect letters_where(frame, style => style.underline) == "CAP"
 }
 
+test "with no colors, a wrong letter is bold and a blank in the entry is underlined" {
+  frame = drawn("CAT\nO#O\nWET", "C.T\nO#.\nWXT", 0, (6, 3))
+  expect letters_where(frame, style => style.reverse and style.bold) == "X"
+  expect letters_where(frame, style => style.underline) == "C_T"
+}
+
+test "a grid that's one square too large says that it's cut" {
+  square = "ABCDEFGHIJKLM\nABCDEFGHIJKLM\nABCDEFGHIJKLM"
+  expect rows_of(drawn(square, square, 0, (26, 2))).last() == "rows 1-1, columns 1-13"
+  expect rows_of(drawn(square, square, 0, (25, 4))).last() == "rows 1-3, columns 1-12"
+}
+
 test "a grid that's too high is scrolled to the entry" {
   tall = "AB\nCD\nEF\nGH\nIJ\nKL"
   expect rows_of(drawn(tall, tall, 0, (30, 4))) == ["A B", "C D", "E F", "rows 1-3, columns 1-2"]

@@ -16,7 +16,15 @@ test found_by {
   "1d"          => "1D"
   "4-Across"    => "4A"
   "acros"       => ""
+  "ab"          => "1D"
+  "cross"       => ""
   "taxi london" => ""
+}
+
+test "a filter finds a clue's accented letters in either case" {
+  base = small_round()
+  round = Round.new(base.puzzle, ["", "École", "", "", "", ""], base.contestants, base.words)
+  expect labels(round, Listing { query: each("école", "ÉCOLE", "e\u{301}cole") }) == "4A"
 }
 
 test "the list can be kept to entries with a defensible answer" {

@@ -143,6 +143,37 @@ test "a word's wrong letters are red and underlined on each page, and its blanks
   expect styled_after(groups, style => style.color == :yellow) == blank
 }
 
+test "only what's defensible or listed is green" {
+  (groups, green) = each<(List<Str>, Str)>(
+    ([], "2 2"),
+    ([enter], "defensible in 2 of 3"),
+    ([down, enter], "defensible in 2 of 2"),
+    ([enter, enter], "yes defensible: 1A CAP, 3D PEN defensible: 1A CAP, 3D PEN"),
+    ([enter, enter, end, enter], ""),
+  )
+  expect styled_after(groups, style => style.color == :green) == green
+}
+
+test "counts of wrong letters are red, and counts of blanks are yellow" {
+  (groups, wrong, blank) = each<(List<Str>, Str, Str)>(
+    ([], "4 4 2 1", "1 1 1 1 1"),
+    ([down, enter], "P 1 P X 2 X 1", "_ 1"),
+  )
+  expect styled_after(groups, style => style.color == :red) == wrong
+  expect styled_after(groups, style => style.color == :yellow) == blank
+}
+
+test "a verdict names every entry of an alternative, or the one that fails and why" {
+  (grid, verdict) = each(
+    ("CAPAREPEP", "defensible: 1A CAP, 3D PEP, 5A PEP, 1D CAP"),
+    ("CAPAXEPEP", "defensible: 1A CAP, 3D PEP, 5A PEP, 1D CAP"),
+    ("CAPAREP_P", "5A P_P is unfinished"),
+    ("CAPXREPEP", "1D CXP isn't in the list"),
+  )
+  frame = frame_after(round_with([grid]), tall_screen, ["sss", enter, enter])
+  expect table_in(frame, "Grids that have it")[0].ends_with(verdict)
+}
+
 test "the correct answer and unfinished ones can be opened too" {
   correct = screen_after([enter, down, enter])
   expect correct[2..4] == ["CAT is correct, and is in 3 grids.", "It changes no crossing word."]
@@ -155,6 +186,14 @@ test "the arrows start on the grids, and Tab takes them to the crossings" {
   expect selection_after([enter, enter, down]).starts_with("Cyd")
   expect selection_after([enter, enter, "\t", down]).starts_with("3D TEN PEX")
   expect selection_after([enter, enter, "\t\t", down]).starts_with("Cyd")
+}
+
+test "Enter on a crossing word opens nothing" {
+  expect screen_after([enter, enter, "\t", enter])[0] == "final › 1-Across › CAP"
+}
+
+test "an answer that's opened again starts on its first crossing word" {
+  expect selection_after([enter, enter, "\t", down, escape, enter, "\t"]).starts_with("3D TEN PEN")
 }
 
 test "another answer starts on its first grid" {
@@ -180,6 +219,12 @@ test "opening a grid shows it, with every entry that it missed" {
 test "the arrows pick out another of the grid's entries" {
   lines = screen_after([enter, enter, enter, down])
   expect lines.has("3-Down: Perfect score") and lines.has("defensible: 3D PEN, 1A CAP")
+  expect styled_after([enter, enter, enter], style => style.color == :cyan and style.underline)
+    == "C A"
+  expect styled_after(
+    [enter, enter, enter, down],
+    style => style.color == :cyan and style.underline,
+  ) == "E N"
 }
 
 test "n and p step through the grids that have the answer, and stop at the ends" {
@@ -233,6 +278,26 @@ test "a filter is kept by Enter, and outlasts a visit to an entry" {
 
 test "Escape clears the filter" {
   expect listed_after([each("/are", "/are\r", "d", "d/tom\r"), escape]) == "1A 3D 5A 2D 4A 1D"
+}
+
+test "Escape keeps the order, and while a filter is typed it clears just that" {
+  expect listed_after(["sssd", escape]) == "1A 4A 5A 1D 2D 3D"
+  expect listed_after(["d/tom", escape]) == "1A 3D"
+}
+
+test "the title says which order the list is in" {
+  (typed, order) =
+    each(("s", "most often wrong first"), ("ss", "most often blank first"), ("sss", "by number"))
+  expect screen_after([typed])[2] == "Grids that missed each entry: 6 of 6 entries, {order}"
+}
+
+test "q quits from every page, but not while a filter is typed" {
+  typed = each("", "\r", "\r\r", "\r\r\r", "/")
+  round = small_round()
+  var state = App {}, session = ui.Session.new((80, 24))
+  session.send_keys("{typed}q")
+  _ = render(round, edit session, edit state)
+  expect session.has_quit() == (typed != "/")
 }
 
 test "d keeps the list to defensible entries, and s goes round the orders" {
