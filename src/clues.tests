@@ -13,6 +13,10 @@ test "a clue can be empty, or be a heading's word" {
   expect clues_in("Across\n1.\nDown\n1\n2. Down") == ["", "", "Down"]
 }
 
+test "only the dot after the number is dropped" {
+  expect clues_in("Across\n1.... and mouse\nDown\n1. Co.\n2.22") == ["... and mouse", "Co.", "22"]
+}
+
 test "clues that don't match the grid are refused" {
   (text, message) = each(
     ("1. Pet", "line 1: expected Across or Down"),

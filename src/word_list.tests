@@ -21,6 +21,10 @@ test "an accent counts even if no single character has it" {
   expect not is_listed("ẸJA", "ẹ\u{301}ja")
 }
 
+test "a comment is a whole line, and a score begins at the first semicolon" {
+  expect is_listed("NO1", "No. #1") and is_listed("CAT", "cat;50;a pet")
+}
+
 test "a line can end in a lone CR" {
   list = "# words\rcat\rdog\r"
   expect is_listed("CAT", list) and is_listed("DOG", list)
