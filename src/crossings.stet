@@ -29,6 +29,9 @@ pub fn of_answer(round: Round, id: EntryId, answer: Answer) -> List<Crossing> {
     }
   }
 
+  // None is shown twice.
+  claim result.all_distinct(crossing => (crossing.entry, crossing.word))
+
   var crossings = List<Crossing>()
   for index, position in round.puzzle.entries[id].positions {
     invariant every crossing in crossings {
@@ -37,15 +40,28 @@ pub fn of_answer(round: Round, id: EntryId, answer: Answer) -> List<Crossing> {
     }
 
     invariant covers_up_to(round, id, answer.word, index, crossings)
+    invariant crossings.all_distinct(crossing => (crossing.entry, crossing.word))
+    invariant every crossing in crossings {
+      crosses_before(round.puzzle, id, crossing.entry, index)
+    }
 
     if mark(round.puzzle.solution.squares[position], answer.word[index]) is :right { continue }
     for done, entry in round.puzzle.entries_at[position] {
       invariant covers_up_to(round, id, answer.word, index, crossings)
+      invariant crossings.all_distinct(crossing => (crossing.entry, crossing.word))
+      invariant every crossing in crossings {
+        crosses_before(round.puzzle, id, crossing.entry, index)
+          or round.puzzle.entries_at[position][..done].has(crossing.entry)
+      }
+
       invariant every other in round.puzzle.entries_at[position][..done] {
         other == id or has_words_of(round, id, answer.word, other, crossings)
       }
 
-      if entry != id { crossings += words_of(round, id, answer, entry) }
+      if entry == id { continue }
+      prove not crosses_before(round.puzzle, id, entry, index)
+      prove every crossing in crossings { crossing.entry != entry }
+      crossings += words_of(round, id, answer, entry)
     }
   }
 
@@ -60,6 +76,7 @@ fn words_of(round: Round, id: EntryId, answer: Answer, other: EntryId) -> List<C
   }
 
   claim has_words_of(round, id, answer.word, other, result)
+  claim result.all_distinct(crossing => crossing.word)
 
   written = answer.attempts.map(
     attempt => round.puzzle.entries[other].word_in(round.contestants[attempt.contestant].grid)

@@ -1,5 +1,7 @@
 // What it means for a grid's entries to be numbered as they would be in print. These definitions
 // are only for claims, and share no code with the numbering in puzzle.stet.
+part proofs/numbering
+
 import ./grid { Grid }
 import ./puzzle { Direction, Entry }
 
@@ -72,5 +74,22 @@ spec fn position_at(grid: Grid, start: Int, direction: Direction, steps: Int) ->
   match direction {
     :across => start + steps
     :down => start + steps * grid.width
+  }
+}
+
+// No square is in an entry twice, and two entries share at most one.
+pub spec fn cross_once(entries: [Entry]) -> Bool {
+  opaque
+  (every entry in entries { entry.positions.all_distinct(position => position) })
+    and every a in 0..entries.size {
+      every b in 0..entries.size { a == b or share_at_most_one(entries[a], entries[b]) }
+    }
+}
+
+spec fn share_at_most_one(a: Entry, b: Entry) -> Bool {
+  every p in a.positions {
+    every q in a.positions {
+      if b.positions.has(p) and b.positions.has(q) { p == q }
+    }
   }
 }

@@ -46,6 +46,8 @@ pub type Puzzle {
   claim is_index_of(@entries, @entries_at)
   // **The entries have the numbers that they'd have in the printed puzzle.**
   claim numbering.is_as_printed(@solution, @entries)
+  claim numbering.cross_once(@entries)
+  claim every ids in @entries_at { ids.all_distinct(id => id) }
 
 pub spec fn are_inside(entries: [Entry], square_count: Int) -> Bool {
   every entry in entries {
@@ -77,6 +79,7 @@ pub fn Puzzle.new(take solution: Grid) -> Puzzle {
     fail Problem { message: "it has no entry of two or more squares" }
   }
 
+  proof numbering.printed_entries_cross_once(solution, entries)
   entries_at = index_by_position(entries, solution.squares.size)
   Puzzle { solution, entries, entries_at }
 }
@@ -152,11 +155,25 @@ fn number_entries(grid: Grid) -> List<Entry> {
 }
 
 fn index_by_position(entries: [Entry], square_count: Size) -> List<List<EntryId>> {
+  proved require every entry in entries { entry.positions.all_distinct(position => position) }
   claim result.size == square_count and is_index_of(entries, result)
+  claim every ids in result { ids.all_distinct(id => id) }
 
   var entries_at = List.filled(square_count, List<EntryId>())
   for id, entry in entries {
-    for position in entry.positions { entries_at[position].push(id) }
+    invariant every ids in entries_at {
+      ids.all_distinct(each => each) and ids.all(each => each < id)
+    }
+
+    for done, position in entry.positions {
+      invariant every at, ids in entries_at {
+        ids.all_distinct(each => each) and every each in ids {
+          each < id or (each == id and entry.positions[..done].has(at))
+        }
+      }
+
+      entries_at[position].push(id)
+    }
   }
 
   entries_at

@@ -46,3 +46,12 @@ spec fn covers_up_to(
     }
   }
 }
+
+// Whether `other` runs through one of the entry's squares before `end`.
+spec fn crosses_before(puzzle: Puzzle, id: EntryId, other: EntryId, end: Int) -> Bool {
+  id < puzzle.entries.size
+    and other < puzzle.entries.size
+    and any index, position in puzzle.entries[id].positions {
+      index < end and puzzle.entries[other].positions.has(position)
+    }
+}
