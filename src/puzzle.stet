@@ -161,10 +161,6 @@ fn index_by_position(entries: [Entry], square_count: Size) -> List<List<EntryId>
 
   var entries_at = List.filled(square_count, List<EntryId>())
   for id, entry in entries {
-    invariant every ids in entries_at {
-      ids.all_distinct(each => each) and ids.all(each => each < id)
-    }
-
     for done, position in entry.positions {
       invariant every at, ids in entries_at {
         ids.all_distinct(each => each) and every each in ids {

@@ -83,8 +83,6 @@ pub fn Round.perfect_count(self) -> Size {
 
   prove every each in @contestants {
     each.errors.is_perfect() == (each.grid.squares == @puzzle.solution.squares)
-  } by {
-    differs_only_by_errors(@puzzle.solution.squares, each.grid.squares)
   }
 
   @contestants.count(contestant => contestant.errors.is_perfect())

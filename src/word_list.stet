@@ -63,7 +63,6 @@ pub fn WordList.has(self, word: [Square]) -> Bool {
   prove every spelling in @spellings {
     if spells(spelling, word) { spelling == written }
   } by {
-    prove spelling.char_list() == written.char_list()
     utf8_back(spelling, written)
   }
 

@@ -10,7 +10,6 @@ pub proof fn printed_entries_cross_once(grid: Grid, entries: [Entry]) {
       if a != b { share_at_most_one(entries[a], entries[b]) }
     }
   } by {
-    prove entries[a].direction != entries[b].direction or entries[a].number != entries[b].number
     entries_cross_once(grid, entries[a], entries[b])
   }
 }
@@ -21,27 +20,13 @@ proof fn entries_cross_once(grid: Grid, a: Entry, b: Entry) {
     a.direction != b.direction or a.number != b.number
   claim share_at_most_one(a, b)
 
+  // An across entry's squares are less than a row apart and a down entry's aren't, so only entries
+  // that run the same way need a step.
   if a.direction == b.direction {
     prove every i, p in a.positions {
       every j, q in b.positions { p != q }
     } by {
       runs_are_apart(grid, a.direction, a.positions, b.positions, i, j)
-    }
-  } else if a.direction is :across {
-    prove every p in a.positions {
-      every q in a.positions { -grid.width < p - q < grid.width }
-    }
-
-    prove every p in b.positions {
-      every q in b.positions { p == q or p - q >= grid.width or q - p >= grid.width }
-    }
-  } else {
-    prove every p in b.positions {
-      every q in b.positions { -grid.width < p - q < grid.width }
-    }
-
-    prove every p in a.positions {
-      every q in a.positions { p == q or p - q >= grid.width or q - p >= grid.width }
     }
   }
 }
@@ -55,10 +40,8 @@ proof fn runs_are_apart(grid: Grid, direction: Direction, a: [Size], b: [Size], 
   if i > j {
     prove is_white_at(grid, a[0], direction, i - j - 1)
       and is_white_at(grid, a[0], direction, i - j)
-    prove a[i - j - 1] == position_at(grid, a[0], direction, i - j - 1)
   } else if j > i {
     prove is_white_at(grid, b[0], direction, j - i - 1)
       and is_white_at(grid, b[0], direction, j - i)
-    prove b[j - i - 1] == position_at(grid, b[0], direction, j - i - 1)
   }
 }

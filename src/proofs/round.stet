@@ -75,7 +75,6 @@ proof fn shares_of_answer(
   claim are_shares(puzzle, contestants, id, answer)
 
   prove answer.attempts.size == givers_of(puzzle, contestants, id, answer.word).size
-  prove any each in contestants { word_at(puzzle, id, each.grid) == answer.word }
 
   differs_only_by_errors(word_at(puzzle, id, puzzle.solution), answer.word)
 }
