@@ -46,19 +46,42 @@ case. [sample/](sample) has one of each.
 If a file doesn't fit the puzzle, the program says what's wrong with it, and exits with 1.
 
 ## What's proved
-- A contestant's count of wrong squares is the number of squares in which they wrote a letter that
-  isn't the solution's, so each counts once. Their blanks are counted apart from those.
-- A grid that has been read is accepted exactly when it has the solution's size and black squares.
-- An alternative is called defensible only if every entry that it changes is in the word list, and a
-  word with a blank never is. It's refused only over an entry that it changes and that isn't listed.
-  An answer's count of defensible grids follows those verdicts.
-- When the words written in an entry are grouped into answers, each contestant is counted once, for
-  the word that they wrote, and no word is split in two.
+The proofs begin with the squares that were read from the files, and end with the figures that are
+handed to the screens. They're about calls that return, so they don't rule out a panic.
+
+- **Numbering.** The entries are just the whole runs of two or more white squares, each with the
+  number that it would have in print, and they're in the order of the clues.
+- **Loading.** A grid that has been read is accepted exactly when it has the solution's size and black
+  squares. A round that loads has one contestant for each name in grids/ that doesn't begin with a dot.
+- **Squares.** A contestant's count of wrong squares is the number of squares in which they wrote a
+  letter that isn't the solution's, so each counts once. Their blanks are counted apart from those. The
+  same goes for an answer's squares, and for the round's totals. The perfect grids are those that equal
+  the solution.
+- **The word list.** A word is listed exactly when some line of the list gives just its letters, so one
+  with a blank never is. Which letters a line gives is only tested.
+- **Verdicts.** An alternative is called defensible exactly when every entry that it changes is listed.
+  The verdict names just those entries, or else one of them that isn't listed.
+- **Answers.** Each word that was written in an entry is one answer, and the most frequent comes first.
+  An answer lists just those who wrote it, each once, and is flagged in just those grids where it's
+  defensible.
+- **Missed, Wrong, Blank and Defensible** are the numbers of grids in which the entry differs from the
+  solution, has a wrong letter, has a blank, and has a defensible alternative.
+- **Crossing words.** An answer's are just the words that its grids have through its wrong and blank
+  squares, each given once, with the number of those grids that have it.
+- **The list of entries** has each one that matches the filter, once, and under `d` just those of them
+  that are defensible in some grid. It's in the chosen order, with ties in the order of the clues.
+  Whether an entry matches the filter's words is only tested.
+
+The compiler checks that the program's only use of files is to read them. The runtime lets it read only
+the folder and the file that you name.
 
 ## What's only tested
-Reading the files, looking a word's spelling up in the list, finding and numbering the entries, the
-totals for an entry or a round, the list of crossing words, filtering, sorting and all that's drawn.
-The numbering and the verdicts are compared with plain models on every pattern of some small grids.
-A script browses 2,000 grids of 21 by 21 with a list of 500,000 words, which load in a few seconds.
-
-The runtime lets the program read only the folder and the file that you name, and write no file.
+- Turning the files' text into squares, clues and spellings, giving each contestant the squares of
+  their own file, and the messages about bad files.
+- The order of answers that tie, of an answer's grids and of its crossing words, and which answer an
+  entry opens on.
+- The keys, and all that's drawn. That includes which figure goes in which column, the Listed column,
+  the wording of verdicts, the colors, and the entries that are listed beside a grid. Each page's tables
+  are compared with a plain model (src/model.tests) on generated rounds of one 3 by 3 puzzle.
+- Size and speed. A script browses 2,000 grids of 21 by 21 with a list of 500,000 words, which load in
+  a few seconds.
