@@ -21,6 +21,11 @@ test "an accent counts even if no single character has it" {
   expect not is_listed("ẸJA", "ẹ\u{301}ja")
 }
 
+test "a small digit or a lost letter isn't dropped from a word" {
+  expect not is_listed("CO", "CO₂")
+  expect not is_listed("NE", "n\u{fffd}e")
+}
+
 test "a comment is a whole line, and a score begins at the first semicolon" {
   expect is_listed("NO1", "No. #1") and is_listed("CAT", "cat;50;a pet")
 }
