@@ -41,3 +41,17 @@ test "a word with a blank is never listed" { expect not is_listed("C.T", "cat\nc
 test "a word is counted once" {
   expect WordList.parse("cat\nCAT;50\n\n--\n# words\ndog").spellings.size == 2
 }
+
+// Digits of every kind are in the categories N, letters in L and accents in M. Co and Cn are
+// characters that Unicode gives no meaning, and U+FFFD is a letter that was lost.
+fn may_be_part_of_word(char: Char) -> Bool {
+  label = unicode.category(char).label
+  label[0] is 'L' | 'M' | 'N' or label is "Co" | "Cn" or char == '\u{fffd}'
+}
+
+test "no character that may be part of a word is dropped, and no other is kept" {
+  for code in 0..0x20000 {
+    char = Char.of(u32(code)) else continue
+    expect (grid_spelling("1{char}2") != "12") == may_be_part_of_word(char)
+  }
+}
