@@ -41,7 +41,7 @@ case. [sample/](sample) has one of each.
 | ROUND/solution.txt | A line for each row, with a letter or a digit for each white square and `#` for a black one. It has no numbers |
 | ROUND/clues.txt | The headings `Across` and `Down`, and under each a line such as `17. A clue` for every entry |
 | ROUND/grids/NAME.txt | The grid of the contestant NAME, written like the solution, with `.` or `_` for a blank |
-| WORDS | A word or a phrase on each line. Spaces and punctuation are ignored, and so are a score after `;` or a tab, and lines that begin with `#` |
+| WORDS | A word or a phrase on each line. Spaces, punctuation and symbols are ignored, and so are a score after `;` or a tab, and lines that begin with `#` |
 
 If a file doesn't fit the puzzle, the program says what's wrong with it, and exits with 1.
 

@@ -36,20 +36,26 @@ fn spelling_on(untrimmed: Str) -> Text? {
   if spelling.is_empty() { none } else { spelling }
 }
 
+// A character that no square can hold is kept, such as ₂ or an accent that's still apart from its
+// letter, since dropping it would list another word.
 fn grid_spelling(phrase: Str) -> Text {
   var spelling = ""
   for char in unicode.nfc(phrase).chars {
-    if spelled_as(char) is some(kept) { spelling.push_char(kept) }
+    if not is_ignored(char) { spelling.push_char(capital(char) else char) }
   }
 
   spelling
 }
 
-// Returns none for a space or punctuation. An accent that's still apart from its letter is kept,
-// though no square can hold it, since dropping it would list another word.
-fn spelled_as(char: Char) -> Char? {
-  is_accent = unicode.category(char) is :nonspacing_mark | :spacing_mark | :enclosing_mark
-  if is_accent { char } else { capital(char) }
+// What a bad conversion leaves in place of a letter.
+const replacement_character = '\u{fffd}'
+
+fn is_ignored(char: Char) -> Bool {
+  is_invisible(char) or (unicode.is_punctuation_or_symbol(char) and char != replacement_character)
+}
+
+fn is_invisible(char: Char) -> Bool {
+  char.is_space() or unicode.category(char) is :control | :format
 }
 
 pub fn WordList.has(self, word: [Square]) -> Bool {

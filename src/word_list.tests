@@ -52,6 +52,9 @@ fn may_be_part_of_word(char: Char) -> Bool {
 test "no character that may be part of a word is dropped, and no other is kept" {
   for code in 0..0x20000 {
     char = Char.of(u32(code)) else continue
-    expect (grid_spelling("1{char}2") != "12") == may_be_part_of_word(char)
+
+    // A few symbols, such as U+2ADC, are defined as another symbol with an accent.
+    parts = unicode.nfc("{char}").char_list()
+    expect (grid_spelling("1{char}2") != "12") == parts.any(part => may_be_part_of_word(part))
   }
 }
