@@ -36,6 +36,15 @@ test "a line can end in a lone CR" {
   expect not is_listed("CATDOG", "cat\rdog")
 }
 
+test "a line can end in a line separator" {
+  expect is_listed("DOG", "cat\u{2028}dog") and not is_listed("CATDOG", "cat\u{2028}dog")
+}
+
+// This is what comes of joining two files.
+test "a comment can follow a byte-order mark" {
+  expect not is_listed("ANIMALS", "red\n\u{feff}# animals\ncat")
+}
+
 test "a word with a blank is never listed" { expect not is_listed("C.T", "cat\nct\nc_t\nc.t") }
 
 test "a word is counted once" {
