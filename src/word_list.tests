@@ -67,3 +67,40 @@ test "no character that may be part of a word is dropped, and no other is kept" 
     expect (grid_spelling("1{char}2") != "12") == parts.any(part => may_be_part_of_word(part))
   }
 }
+
+// Unicode's mandatory line breaks.
+table Break           | text: Str {
+  line_feed           | "\n"
+  cr_lf               | "\r\n"
+  carriage_return     | "\r"
+  vertical_tab        | "\u{b}"
+  form_feed           | "\u{c}"
+  next_line           | "\u{85}"
+  line_separator      | "\u{2028}"
+  paragraph_separator | "\u{2029}"
+}
+
+table Indent       | text: Str {
+  nothing          | ""
+  space_and_tab    | " \t"
+  no_break_space   | "\u{a0}"
+  zero_width_space | "\u{200b}"
+  mark_and_tab     | "\u{feff}\t"
+}
+
+table Content | text: Str   | word: Str? {
+  plain       | "cat"       | "CAT"
+  phrase      | "Yes, dear" | "YESDEAR"
+  scored      | "dog;50"    | "DOG"
+  tabbed      | "emu\t50"   | "EMU"
+  comment     | "# animals" | none
+  empty       | ""          | none
+}
+
+test "a list has just its lines' words, however they begin and end" (
+  lines: List<(Indent, Content, Break)>,
+) {
+  text = lines.map(((indent, content, end)) => "{indent.text}{content.text}{end.text}").join("")
+  words = lines.filter_map(((_, content, _)) => content.word.map(word => "{word}"))
+  expect WordList.parse(text).spellings == Set.of(words)
+}
