@@ -30,7 +30,8 @@
 - Spaces and empty lines in a grid are ignored, so a space is never a blank square.
 - Accents count: CAFÉ in the word list doesn't make CAFE a word. Nor does CO₂ make CO or CO2 one, and a
   word with � for a lost letter matches nothing.
-- A line of the word list may end in LF, CR LF or a lone CR.
+- A line of the word list may end in LF, CR LF, a lone CR or any other of Unicode's line breaks. Spaces
+  and invisible characters may come before a comment's #.
 - The solution's own words aren't added to the word list.
 - A blank in an entry that an alternative changes makes it indefensible in that grid. Errors that no
   wrong letter ties to it make no difference.

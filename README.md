@@ -58,7 +58,7 @@ handed to the screens. They're about calls that return, so they don't rule out a
   same goes for an answer's squares, and for the round's totals. The perfect grids are those that equal
   the solution.
 - **The word list.** A word is listed exactly when some line of the list gives just its letters, so one
-  with a blank never is. Which letters a line gives is only tested.
+  with a blank never is. Where a line ends, and which letters it gives, are only tested.
 - **Verdicts.** An alternative is called defensible exactly when every entry that it changes is listed.
   The verdict names just those entries, or else one of them that isn't listed.
 - **Answers.** Each word that was written in an entry is one answer, and the most frequent comes first.

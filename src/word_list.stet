@@ -5,32 +5,34 @@ import ./grid { Square, capital, spell }
 // Each word is spelled as it would be in a grid.
 pub type WordList { pub readonly spellings: Set<Text> }
 
-// A lone CR ends a line too, or a list that has those would be read as one long phrase.
-const line_ends = ascii_set("\r\n")
-
 // Reads a word or a phrase from each line.
 pub fn WordList.parse(text: Str) -> WordList {
   // No line's word is lost, and no other word is added.
-  claim every line in text.split_in(line_ends) {
+  claim every line in lines_of(text) {
     if spelling_on(line) is some(spelling) { result.spellings.has(spelling) }
   }
 
   claim every spelling in result.spellings {
-    any line in text.split_in(line_ends) { spelling_on(line) == spelling }
+    any line in lines_of(text) { spelling_on(line) == spelling }
   }
 
   var spellings = Set<Text>()
-  for line in text.split_in(line_ends) {
+  for line in lines_of(text) {
     if spelling_on(line) is some(spelling) { spellings.add(spelling) }
   }
 
   WordList { spellings }
 }
 
+// Every line break of Unicode's counts. Otherwise the words around one would be read as a phrase.
+fn lines_of(text: Str) -> List<Str> {
+  unicode.split_where(text, char => char is '\n'..='\r' | '\u{85}' | '\u{2028}' | '\u{2029}')
+}
+
 // A line that begins with # is a comment, and what follows a semicolon or a tab is a score, as in
 // constructors' lists.
 fn spelling_on(untrimmed: Str) -> Text? {
-  line = untrimmed.trim()
+  line = unicode.trim_where(untrimmed, is_invisible)
   if line.starts_with("#") { return none }
   spelling = grid_spelling(line.cut(';').0.cut('\t').0)
   if spelling.is_empty() { none } else { spelling }
