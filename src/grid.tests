@@ -13,6 +13,10 @@ test "an accented letter is one square, however it was typed" {
   expect spell(Grid.parse(each("año", "an\u{303}o", "AÑO")).squares) == "AÑO"
 }
 
+test "a sharp s is the same square in either case" {
+  expect Grid.parse("straße") == Grid.parse("STRAẞE")
+}
+
 test "text that isn't a grid is refused" {
   expect Grid.parse(" \n") fails Problem { message: "it has no squares" }
   expect Grid.parse("AB\nC\n") fails Problem { message: "row 2 has 1 square, but row 1 has 2" }
