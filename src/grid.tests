@@ -59,3 +59,18 @@ test "every square that's typed is read, in its place" (rows: Rows) {
   expect Grid.parse(text)
     == Grid { width: 3, squares: rows.flat_map(row => row.map(typed => typed.square)) }
 }
+
+test "every letter is the same square as its other cases, and is still that letter" {
+  for code in 0..0x20000 {
+    letter = Char.of(u32(code)) else continue
+
+    // Turkish pairs İ with i and I with ı, but other languages pair I with i.
+    if not unicode.is_letter(letter) or letter is 'İ' | 'ı' { continue }
+    for other in [unicode.lower_char(letter), unicode.upper_char(letter)] {
+      expect parse_square(other) == parse_square(letter)
+    }
+
+    expect parse_square(letter) is some(:letter(read_as))
+      and unicode.equals_no_case("{read_as}", "{letter}")
+  }
+}
