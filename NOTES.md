@@ -30,6 +30,7 @@
 - Spaces and empty lines in a grid are ignored, so a space is never a blank square.
 - Accents count: CAFÉ in the word list doesn't make CAFE a word. Nor does CO₂ make CO or CO2 one, and a
   word with � for a lost letter matches nothing.
+- ß and ẞ are one letter, which isn't SS. The capital of i is I, so a Turkish İ has to be typed as İ.
 - A line of the word list may end in LF, CR LF, a lone CR or any other of Unicode's line breaks. Spaces
   and invisible characters may come before a comment's #.
 - The solution's own words aren't added to the word list.

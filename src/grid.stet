@@ -18,7 +18,10 @@ pub fn Grid.place(self, position: Size) -> Text {
 
 // Returns the form in which letters are compared, or none for anything but a letter or a digit.
 pub fn capital(char: Char) -> Char? {
-  if unicode.is_letter(char) or char.is_digit() { unicode.upper_char(char) } else { none }
+  if not unicode.is_letter(char) and not char.is_digit() { return none }
+
+  // Folding comes first, since `upper_char` alone leaves ß and ẞ apart.
+  unicode.upper_char(unicode.fold_char(char))
 }
 
 pub fn Square.symbol(self) -> Char {
