@@ -276,6 +276,13 @@ test "a filter is kept by Enter, and outlasts a visit to an entry" {
   expect listed_after(["/are\r", "/", " down"]) == "2D"
 }
 
+const click_on_list = "\x1b[<0;10;7M\x1b[<0;10;7m"
+
+test "a filter can still be typed and kept after Tab or a click on the list" {
+  lines = screen_after(["/ar", each("\t", click_on_list), "e", enter])
+  expect lines.has("Filter: are") and lines.last()?.ends_with("q quit") == true
+}
+
 test "Escape clears the filter" {
   expect listed_after([each("/are", "/are\r", "d", "d/tom\r"), escape]) == "1A 3D 5A 2D 4A 1D"
 }
