@@ -331,6 +331,24 @@ test "no keys or clicks lead to a page that can't be drawn" (choices: List<u8>) 
   }
 }
 
+test "after any keys or clicks, q either quits or is typed into the filter" (choices: List<u8>) {
+  round = small_round()
+  var state = App {}, session = ui.Session.new((60, 16))
+  session.send_keys(each("", "/", "\r", "\r\r", "\r\r\r"))
+  _ = render(round, edit session, edit state)
+  for choice in choices.first_items(20) {
+    events = session.active_events().filter(event => event is not :key(:char('q'), _))
+    session.send_event(events[choice % events.size])
+    _ = render(round, edit session, edit state)
+  }
+
+  (was_typing, size_before) = (state.is_typing_query, state.listing.query.size)
+  session.send_keys("q")
+  _ = render(round, edit session, edit state)
+  expect session.has_quit() == not was_typing
+  expect state.listing.query.size == size_before + if was_typing { 1 } else { 0 }
+}
+
 // Returns the rows of the table in the panel that has this title, with single spaces.
 fn table_in(frame: Frame, title: Str) -> List<Text> {
   lines = frame.text().lines().map(line => "{line}")
