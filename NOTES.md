@@ -42,5 +42,6 @@
 - Entries that tie are in the order of the clues, and answers that tie are in alphabetical order. An
   answer's defensible grids come first, and otherwise grids are in the order of their files' names.
 - The correct answer is listed among the others, but an entry opens on its commonest wrong one.
-- A filter finds the entries that match all of its words, in either case.
+- A filter finds the entries that match all of its words, in either case. While it's typed, Up and Down
+  move in the list.
 - The files are read once, so a corrected grid shows only after a restart.

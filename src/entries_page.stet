@@ -23,7 +23,7 @@ pub fn show(round: Round, edit state: App) {
     return ui.panel(title, height: :fill, () => ui.label("No entry matches."))
   }
 
-  ui.panel(title, () => entry_table(round, ids, edit state.entry_row))
+  ui.panel(title, () => entry_table(round, ids, state.is_typing_query, edit state.entry_row))
   id = ids[state.entry_row]
   preview(round, id)
   if not state.is_typing_query and keys.is_open_pressed("answers") { state.open_entry(round, id) }
@@ -62,7 +62,8 @@ fn listing_controls(edit state: App) {
   if listing.is_filtered() and ui.is_pressed(:escape, help: "show all") { listing.clear_filters() }
 }
 
-fn entry_table(round: Round, ids: [EntryId], edit selected: Size) {
+// While a filter is typed, the table leaves it the focus, or Enter couldn't reach it.
+fn entry_table(round: Round, ids: [EntryId], is_typing_query: Bool, edit selected: Size) {
   columns = [
     number_column("Entry"),
     ui.TableColumn { title: "Solution", width: :at_most(21) },
@@ -72,9 +73,14 @@ fn entry_table(round: Round, ids: [EntryId], edit selected: Size) {
     number_column("Blank"),
     number_column("Defensible"),
   ]
-  selected = ui.table_list("entries", columns, ids.size, selected, (row, column) => {
-    entry_cell(round, ids[row], column)
-  })
+  selected = ui.table_list(
+    "entries",
+    columns,
+    ids.size,
+    selected,
+    takes_focus: not is_typing_query,
+    (row, column) => entry_cell(round, ids[row], column),
+  )
 }
 
 fn entry_cell(round: Round, id: EntryId, column: Size) {

@@ -283,6 +283,10 @@ test "a filter can still be typed and kept after Tab or a click on the list" {
   expect lines.has("Filter: are") and lines.last()?.ends_with("q quit") == true
 }
 
+test "the arrows move in the list while a filter is typed" {
+  expect screen_after(["/are", down, enter, enter])[0] == "final › 4-Across"
+}
+
 test "Escape clears the filter" {
   expect listed_after([each("/are", "/are\r", "d", "d/tom\r"), escape]) == "1A 3D 5A 2D 4A 1D"
 }
