@@ -27,6 +27,10 @@ test "a filter finds a clue's accented letters in either case" {
   expect labels(round, Listing { query: each("école", "ÉCOLE", "e\u{301}cole") }) == "4A"
 }
 
+test "any kind of space parts a filter's words" {
+  expect found_by(each("big\u{a0}bell", "big\u{3000}bell")) == "5A"
+}
+
 test "the list can be kept to entries with a defensible answer" {
   expect labels(small_round(), Listing { is_defensible_only: true }) == "1A 3D"
   expect labels(small_round(), Listing { is_defensible_only: true, query: "score" }) == "3D"
