@@ -67,7 +67,7 @@ fn rank(report: Report, order: Order) -> Size {
 }
 
 fn matches_query(round: Round, id: EntryId, query: Str) -> Bool {
-  query.words().all(term => matches(round, id, term))
+  unicode.words(query).all(term => matches(round, id, term))
 }
 
 // An entry's name has to be given whole, so that 1A doesn't find 11A.
