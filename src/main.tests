@@ -2,6 +2,7 @@
 import sockets { FakeSignals }
 import system { FakeEnv, FakeLog, FakeStdin, FakeStdout }
 import unix { FakeTerminal }
+import extra/tui
 import ./fixture
 
 with Env = FakeEnv { vars: Map(), arguments: ["final", "words.txt"] },
@@ -60,4 +61,17 @@ test "a key that quickly follows Escape isn't lost" {
   Stdin.after(2s, "\x1bq")
   Stdin.after(3s, "\x03")
   expect main() == 0
+}
+
+test "only the wrong letter is underlined in the first crossing word" {
+  run_as_written()
+  Stdin.after(1s, "\r\r")
+  Stdin.after(2s, "q")
+  expect main() == 0
+
+  // This stops before the program gives the screen back.
+  var screen = tui.Pane.new(80, 24, 0)
+  _ = screen.push(Stdout.out.cut_bytes("\x1b[?1049l").0)
+  runs = screen.frame(0).runs().flat_map(row => row).filter(run => run.style.underline)
+  expect runs.map(run => run.text).join(" ") == "P P X"  // PEN and PEX
 }
