@@ -335,10 +335,10 @@ test "no keys or clicks lead to a page that can't be drawn" (choices: List<u8>) 
   }
 }
 
-test "after any keys or clicks, q either quits or is typed into the filter" (choices: List<u8>) {
-  round = small_round()
+// Types the keys, and then makes some of the moves that each screen listens for, other than q.
+fn wander(round: Round, keys: Str, choices: [u8]) -> (ui.Session, App) {
   var state = App {}, session = ui.Session.new((60, 16))
-  session.send_keys(each("", "/", "\r", "\r\r", "\r\r\r"))
+  session.send_keys(keys)
   _ = render(round, edit session, edit state)
   for choice in choices.first_items(20) {
     events = session.active_events().filter(event => event is not :key(:char('q'), _))
@@ -346,11 +346,29 @@ test "after any keys or clicks, q either quits or is typed into the filter" (cho
     _ = render(round, edit session, edit state)
   }
 
+  (session, state)
+}
+
+test "after any keys or clicks, q either quits or is typed into the filter" (choices: List<u8>) {
+  round = small_round()
+  var (session, state) = wander(round, each("", "/", "\r", "\r\r", "\r\r\r"), choices)
   (was_typing, size_before) = (state.is_typing_query, state.listing.query.size)
   session.send_keys("q")
   _ = render(round, edit session, edit state)
   expect session.has_quit() == not was_typing
   expect state.listing.query.size == size_before + if was_typing { 1 } else { 0 }
+}
+
+test "in any table, the underlined letters are just the wrong ones" (choices: List<u8>) {
+  round = small_round()
+  var (session, state) = wander(round, each("", "/", "\r", "\r\r", "\r\r\r"), choices)
+  for row in render(round, edit session, edit state).runs() {
+    border = row.find_where(run => run.text.contains("│")) else continue
+    for run in row[border..] {
+      is_wrong_letter = run.style.color == :red and run.text.chars.any(char => char is 'A'..='Z')
+      expect run.style.underline == is_wrong_letter
+    }
+  }
 }
 
 // Returns the rows of the table in the panel that has this title, with single spaces.
