@@ -30,6 +30,7 @@ for GEM, and then the first of their grids.
 - An answer is *defensible* in a grid when every entry that it changes there is in the word list. If a
   crossing word has another wrong letter, the entry through that letter has to be in the list too, and
   so on. Whether the words suit their clues is for the judges.
+- In a table, a word's wrong letters are red and underlined.
 - In a grid, wrong letters are on red, blanks are `_` on yellow, and the chosen entry is underlined.
 
 ## Files

@@ -14,6 +14,9 @@ pub const wrong = Style { color: :red }
 pub const blank = Style { color: :yellow }
 pub const defensible = Style { color: :green, bold: true }
 
+// The usual theme underlines a selected row that hasn't the focus, which hides its wrong letters.
+pub const theme = ui.Theme { inactive_selection: Style { bold: true } }
+
 pub fn number_column(title: Str) -> ui.TableColumn {
   ui.TableColumn { title, width: :fit, align: :right }
 }

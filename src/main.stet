@@ -9,6 +9,7 @@ import terminal
 import extra/term_ui as ui
 import ./app { App }
 import ./load
+import ./looks
 import ./round { Round }
 import ./view
 
@@ -27,7 +28,7 @@ Options is cli.Cli { round as "ROUND", words as "WORDS" }
 const time_to_stop = 5s
 
 // No key needs Alt, and reading it would swallow a key that's pressed just after Escape.
-const screen_options = ui.Options { uses_alt: false }
+const screen_options = ui.Options { theme: looks.theme, uses_alt: false }
 
 // Takes over the terminal, runs the view until it ends, and then puts the terminal back.
 fn run_on_screen(round_name: Str, round: Round) -> ui.Ending {

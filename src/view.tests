@@ -22,7 +22,7 @@ fn render(round: Round, edit session: ui.Session, edit state: App) -> Frame {
 
 // Draws the screen after each group of keys, and returns the last.
 fn frame_after(round: Round, size: (Int, Int), groups: [Str]) -> Frame {
-  var state = App {}, session = ui.Session.new(size)
+  var state = App {}, session = ui.Session.new(size, looks.theme)
   for keys in groups {
     _ = render(round, edit session, edit state)
     session.send_keys(keys)
@@ -305,7 +305,7 @@ test "the title says which order the list is in" {
 test "q quits from every page, but not while a filter is typed" {
   typed = each("", "\r", "\r\r", "\r\r\r", "/")
   round = small_round()
-  var state = App {}, session = ui.Session.new((80, 24))
+  var state = App {}, session = ui.Session.new((80, 24), looks.theme)
   session.send_keys("{typed}q")
   _ = render(round, edit session, edit state)
   expect session.has_quit() == (typed != "/")
@@ -324,7 +324,7 @@ test "a changed list starts at its top" {
 
 test "no keys or clicks lead to a page that can't be drawn" (choices: List<u8>) {
   round = small_round()
-  var state = App {}, session = ui.Session.new((60, 16))
+  var state = App {}, session = ui.Session.new((60, 16), looks.theme)
   session.send_keys(each("", "/", "\r", "\r\r", "\r\r\r"))
   _ = render(round, edit session, edit state)
   for choice in choices.first_items(60) {
@@ -337,7 +337,7 @@ test "no keys or clicks lead to a page that can't be drawn" (choices: List<u8>) 
 
 // Types the keys, and then makes some of the moves that each screen listens for, other than q.
 fn wander(round: Round, keys: Str, choices: [u8]) -> (ui.Session, App) {
-  var state = App {}, session = ui.Session.new((60, 16))
+  var state = App {}, session = ui.Session.new((60, 16), looks.theme)
   session.send_keys(keys)
   _ = render(round, edit session, edit state)
   for choice in choices.first_items(20) {
