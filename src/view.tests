@@ -249,6 +249,19 @@ test "long details leave room for the list, and can be scrolled to their end" {
   expect scrolled.has("Solution: CAT")
 }
 
+test "a long clue leaves room for the answers and the grids" {
+  base = small_round()
+  clues = List.filled(base.clues.size, "and so on ".repeat(200))
+  round = Round.new(base.puzzle, clues, base.contestants, base.words)
+  expect table_in(frame_after(round, (80, 24), [enter]), "Answers given").size == 3
+  expect table_in(frame_after(round, (80, 24), [enter, enter]), "Grids that have it").size == 3
+}
+
+test "many crossing words leave room for the grids on a short screen" {
+  frame = frame_after(round_with(awkward_grids), (80, 16), ["sss", enter, enter])
+  expect ui.highlighted_text(frame).contains("No.0")
+}
+
 test "keys that are typed ahead all count" {
   expect screen_after(["\r\r{down}\rn"])[0] == "final › 1-Across › CAP › Abe"
 }
