@@ -519,3 +519,21 @@ test "every page of an awkward round has the model's figures" {
     for index in 0..awkward_grids.size { check_way_to_grid(awkward_grids, row, index) }
   }
 }
+
+type ScreenColumns = Int where 60 <= it <= 200
+type ScreenRows = Int where 16 <= it <= 60
+
+test "each page shows its selected row and its keys, whatever the clue and the screen" (
+  columns: ScreenColumns,
+  rows: ScreenRows,
+  clue_length: u8,
+) {
+  base = round_with(awkward_grids)
+  clues = List.filled(base.clues.size, "and so on ".repeat(clue_length))
+  round = Round.new(base.puzzle, clues, base.contestants, base.words)
+  for depth, selected in ["1A CAT", "PPP 4", "No.0 3", "1A PPP"] {
+    frame = frame_after(round, (columns, rows), ["sss", enter.repeat(depth)])
+    expect ui.highlighted_text(frame).words().list().join(" ").contains(selected)
+    expect frame.text().contains("q quit")
+  }
+}
