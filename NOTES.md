@@ -44,4 +44,6 @@
 - The correct answer is listed among the others, but an entry opens on its commonest wrong one.
 - A filter finds the entries that match all of its words, in either case. While it's typed, Up and Down
   move in the list.
+- The pages need a screen of 60 by 16 or more. Above a table, a clue is cut to four rows, and it can be
+  read whole beside a grid.
 - The files are read once, so a corrected grid shows only after a restart.

@@ -9,7 +9,7 @@ import ./round { Answer, Round }
 pub fn show(round: Round, edit state: App) {
   solution = round.puzzle.solution_to(state.entry)
   answers = round.reports[state.entry].answers
-  looks.clue(round, state.entry)
+  looks.short_clue(round, state.entry)
   ui.label("Solution: {spell(solution)}")
 
   ui.panel("Answers given", () => {

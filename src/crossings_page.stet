@@ -11,9 +11,12 @@ import ./round { Answer, Round }
 // More crossings than this are scrolled, to leave room for the grids.
 const max_crossing_rows = 8
 
+// A table's borders and its headings.
+const rows_around_table = 3
+
 pub fn show(round: Round, edit state: App) {
   answer = state.opened_answer(round)
-  looks.clue(round, state.entry)
+  looks.short_clue(round, state.entry)
   word = spell(answer.word)
   givers = grids_text(answer.attempts.size)
   if answer.errors.is_perfect() {
@@ -23,8 +26,13 @@ pub fn show(round: Round, edit state: App) {
   }
 
   rows = crossings.of_answer(round, state.entry, answer)
-  crossing_table(round, rows, edit state.crossing_row)
-  grid_table(round, state.entry, answer, edit state.attempt)
+  ui.with_size((_, height) => {
+    // On a short screen, the two tables share what room there is.
+    max_rows = (height / 2 - rows_around_table).clamp(1, max_crossing_rows)
+    crossing_table(round, rows, max_rows, edit state.crossing_row)
+    grid_table(round, state.entry, answer, edit state.attempt)
+  })
+
   ui.autofocus("grids")
 
   is_on_grids = ui.has_focus("grids")
@@ -35,7 +43,7 @@ pub fn show(round: Round, edit state: App) {
   if not rows.is_empty() and ui.is_pressed(:tab, help: other_table) { ui.focus(other_table) }
 }
 
-fn crossing_table(round: Round, rows: [Crossing], edit selected: Size) {
+fn crossing_table(round: Round, rows: [Crossing], max_rows: Size, edit selected: Size) {
   if rows.is_empty() { return ui.label("It changes no crossing word.") }
 
   ui.panel("What it did to the crossing words", () => {
@@ -47,7 +55,7 @@ fn crossing_table(round: Round, rows: [Crossing], edit selected: Size) {
       word_column("Listed"),
       ui.TableColumn { title: "Clue" },
     ]
-    height: ui.Length = :fixed(min(rows.size, max_crossing_rows) + 1)
+    height: ui.Length = :fixed(min(rows.size, max_rows) + 1)
     selected = ui.table_list(
       "crossings",
       columns,

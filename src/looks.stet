@@ -27,6 +27,13 @@ pub fn clue(round: Round, id: EntryId) {
   ui.text("{round.puzzle.entries[id].title()}: {round.clues[id]}")
 }
 
+// A longer clue is cut where it's above a table. It can be read whole beside a grid.
+const max_clue_rows = 4
+
+pub fn short_clue(round: Round, id: EntryId) {
+  ui.column(height: :at_most(max_clue_rows), () => clue(round, id))
+}
+
 // Draws a word so that its wrong letters stand out, even on a terminal with no colors.
 pub fn marked_word(expected: [Square], given: [Square]) {
   runs = List.filled_by(given.size, at => Run {
