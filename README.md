@@ -52,8 +52,9 @@ handed to the screens. They're about calls that return, so they don't rule out a
 
 - **Numbering.** The entries are just the whole runs of two or more white squares, each with the
   number that it would have in print, and they're in the order of the clues.
-- **Loading.** A grid that has been read is accepted exactly when it has the solution's size and black
-  squares. A round that loads has one contestant for each name in grids/ that doesn't begin with a dot.
+- **Loading.** The check on a grid passes exactly when it has the solution's size and black squares. A
+  round that loads has only such grids, and one contestant for each name in the listed folder that
+  doesn't begin with a dot. That this folder is grids/, and that a sound round does load, are only tested.
 - **Squares.** A contestant's count of wrong squares is the number of squares in which they wrote a
   letter that isn't the solution's, so each counts once. Their blanks are counted apart from those. The
   same goes for an answer's squares, and for the round's totals. The perfect grids are those that equal
@@ -77,10 +78,10 @@ The compiler checks that the program's only use of files is to read them. The ru
 the folder and the file that you name.
 
 ## What's only tested
-- Turning the files' text into squares, clues and spellings, giving each contestant the squares of
-  their own file, and the messages about bad files.
-- The order of answers that tie, of an answer's grids and of its crossing words, and which answer an
-  entry opens on.
+- Which file is read for what, turning its text into squares, clues and spellings, giving each entry
+  its own clue and each contestant the squares of their own file, and the messages about bad files.
+- The order of answers that tie, of an answer's grids and of its crossing words, and which answer is
+  called the commonest wrong one, which an entry opens on.
 - The keys, and all that's drawn. That includes which figure goes in which column, the Listed column,
   the wording of verdicts, the colors, and the entries that are listed beside a grid. Each page's tables
   are compared with a plain model (src/model.tests) on generated rounds of one 3 by 3 puzzle.
