@@ -11,6 +11,11 @@
   the grids with a blank are shown in columns of their own, and the list can be sorted by either.
 - **Do puzzles have rebus squares?** The spec names no file formats. In ours a square holds one letter
   or digit, so a rebus has to be transcribed as one character, and spelled that way in the word list.
+- **Which word lists will the judges use?** In ours only `;` or a tab ends a word, and other marks are
+  ignored, since phrases have them too (`Yes, dear`, `Apollo 13`, `AC/DC`). So other formats are misread
+  with no warning. `CAT,50` and `CAT 50` list CAT50, and then nothing is defensible. A spelling checker's
+  `cat/S` lists CATS, and `Ke$ha` lists KEHA. The alternative is to take a number at the end of a line as
+  a score, which would misread `Apollo 13`, or to have the judges name the format.
 
 ## Rules that must always hold
 1. A wrong square counts once for a contestant, although it spoils two entries.

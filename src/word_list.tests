@@ -30,6 +30,12 @@ test "a comment is a whole line, and a score begins at the first semicolon" {
   expect is_listed("NO1", "No. #1") and is_listed("CAT", "cat;50;a pet")
 }
 
+// NOTES.md asks the owner whether this is wanted.
+test "a comma, a space, a slash or a symbol doesn't end a word" {
+  line = each("cat,50", "cat 50", "cat/50", "cat$50")
+  expect is_listed("CAT50", line) and not is_listed("CAT", line)
+}
+
 test "a line can end in a lone CR" {
   list = "# words\rcat\rdog\r"
   expect is_listed("CAT", list) and is_listed("DOG", list)
