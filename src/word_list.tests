@@ -1,4 +1,8 @@
+import ./fixture
 import ./grid { Grid }
+import ./load
+
+with Fs, Disk, FileInfo, FileControl = fixture.disk_with_round()
 
 fn is_listed(word: Str, list: Str) -> Bool { WordList.parse(list).has(Grid.parse(word).squares) }
 
@@ -86,7 +90,7 @@ table Break           | text: Str {
   paragraph_separator | "\u{2029}"
 }
 
-table Indent       | text: Str {
+table Padding      | text: Str {
   nothing          | ""
   space_and_tab    | " \t"
   no_break_space   | "\u{a0}"
@@ -94,19 +98,73 @@ table Indent       | text: Str {
   mark_and_tab     | "\u{feff}\t"
 }
 
-table Content | text: Str   | word: Str? {
-  plain       | "cat"       | "CAT"
-  phrase      | "Yes, dear" | "YESDEAR"
-  scored      | "dog;50"    | "DOG"
-  tabbed      | "emu\t50"   | "EMU"
-  comment     | "# animals" | none
-  empty       | ""          | none
+table Content   | text: Str         | word: Str? | is_doubtful: Bool {
+  plain         | "cat"             | "CAT"      | false
+  spaced        | "a ton"           | "ATON"     | false
+  number        | "123"             | "123"      | false
+  joined_digits | "B12"             | "B12"      | false
+  inner_digits  | "7-11 store"      | "711STORE" | false
+  scored        | "dog;50"          | "DOG"      | false
+  tabbed        | "emu\t50"         | "EMU"      | false
+  scored_phrase | "Yes, dear\t5/10" | "YESDEAR"  | false
+  closed_phrase | "Apollo 13;"      | "APOLLO13" | false
+  comma         | "Yes, dear"       | "YESDEAR"  | true
+  empty_column  | "fox,"            | "FOX"      | true
+  slash         | "AC/DC"           | "ACDC"     | true
+  spaced_digits | "Apollo 13"       | "APOLLO13" | true
+  marked_digit  | "gnu:5"           | "GNU5"     | true
+  negative      | "-40"             | "40"       | true
+  comment       | "# animals"       | none       | false
+  odd_comment   | "# and/or, 3"     | none       | false
+  empty_row     | ",,"              | none       | false
+  score_alone   | ";50"             | none       | false
+  empty         | ""                | none       | false
 }
 
-test "a list has just its lines' words, however they begin and end" (
-  lines: List<(Indent, Content, Break)>,
+type Outcome = loaded(Set<Text>) | refused(List<Text>)
+
+// Opens a round with this as its word list.
+fn outcome_of(list: Str) -> Outcome {
+  Fs.files["words.txt"] = copy list.bytes
+  round = load.read_round("final", "words.txt") catch refusal { return :refused(refusal.lines) }
+  :loaded(round.words.spellings)
+}
+
+data Line { indent: Padding, content: Content, trailer: Padding, end: Break }
+
+fn text_of(lines: [Line]) -> Text {
+  lines
+    .map(line => "{line.indent.text}{line.content.text}{line.trailer.text}{line.end.text}")
+    .join("")
+}
+
+test "a list is refused if most of its words are doubtful, and otherwise has just those words" (
+  lines: List<Line>,
 ) {
-  text = lines.map(((indent, content, end)) => "{indent.text}{content.text}{end.text}").join("")
-  words = lines.filter_map(((_, content, _)) => content.word.map(word => "{word}"))
-  expect WordList.parse(text).spellings == Set.of(words)
+  outcome = outcome_of(text_of(lines))
+  words = lines.filter_map(line => line.content.word.map(word => "{word}"))
+  doubtful = lines.count(line => line.content.is_doubtful)
+  if words.is_empty() {
+    expect outcome == :refused(["words.txt: it has no words"])
+  } else if doubtful <= words.size - doubtful {
+    expect outcome == :loaded(Set.of(words))
+  } else {
+    first = lines.find_where(line => line.content.is_doubtful) else panic("none is doubtful")
+    above = text_of(lines[..first])
+    number = 1 + above.count("\n") + above.count("\r") - above.count("\r\n")
+    expect outcome is :refused([message])
+      and message.contains(" {doubtful} of {words.size} line")
+      and message.ends_with(" line {number}: {lines[first].content.text}")
+  }
+}
+
+// A word is never silently joined to its score, so long as something can be seen between them.
+test "whatever parts words from their scores, the list has those words or is refused" {
+  for code in 0..0x20000 {
+    char = Char.of(u32(code)) else continue
+    if unicode.category(char).label[0] is not 'P' | 'S' | 'Z' { continue }
+    if outcome_of("cap{char}50\npen{char}7\n") is :loaded(spellings) {
+      expect spellings.has("CAP") and spellings.has("PEN")
+    }
+  }
 }
