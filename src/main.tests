@@ -99,11 +99,11 @@ fn browse_sample(list: Str) -> u8 {
   main()
 }
 
-fn expect_refusal(list: Str, count: Str, first: Str) {
+fn expect_refusal(list: Str, count: Str, number: Int, line: Str) {
   expect browse_sample(list) == 1 and Stdout.out.is_empty()
   expect Log.lines == [
-    "wrong_squares: words.txt: it seems to be in another format, since {count} doubtful. Put a "
-      + "semicolon between each word and whatever follows it. The first doubtful line is {first}",
+    "wrong_squares: words.txt: it seems to be in another format, since {count} doubtful. The first "
+      + "is line {number}, \"{line}\". Put a semicolon between each word and whatever follows it",
   ]
 }
 
@@ -124,13 +124,13 @@ fn defensible_entries(list: Str) -> List<Text> {
 
 test "a word list in another format is refused" {
   suffix = each(",50", " 50", ":50", "/SM")
-  expect_refusal(sample_lines(suffix).join("\n"), "30 of 30 lines are", "line 2: air{suffix}")
+  expect_refusal(sample_lines(suffix).join("\n"), "30 of 30 lines are", 2, "air{suffix}")
 }
 
 test "CR LF ends one line, and an empty line has a number" {
   var lines = sample_lines(",50")
   lines.insert(1, "")
-  expect_refusal(lines.join("\r\n") + "\r\n", "30 of 30 lines are", "line 3: air,50")
+  expect_refusal(lines.join("\r\n") + "\r\n", "30 of 30 lines are", 3, "air,50")
 }
 
 test "a word list loads with or without scores" {
@@ -143,7 +143,7 @@ test "a word list loads if just half of its lines are doubtful" {
 }
 
 test "a word list is refused if more than half of its lines are doubtful" {
-  expect_refusal("gel\nell\nApollo 13\nAC/DC\nYes, dear\n", "3 of 5 lines are", "line 3: Apollo 13")
+  expect_refusal("gel\nell\nApollo 13\nAC/DC\nYes, dear\n", "3 of 5 lines are", 3, "Apollo 13")
 }
 
 test "a phrase with a semicolon isn't doubtful" {
@@ -155,7 +155,7 @@ test "a comment isn't doubtful" {
 }
 
 test "comments, empty lines and a leading tab don't excuse a doubtful line" {
-  expect_refusal("# one\n# two\n\n\tgel,50\n", "1 of 1 line is", "line 4: gel,50")
+  expect_refusal("# one\n# two\n\n\tgel,50\n", "1 of 1 line is", 4, "gel,50")
 }
 
 test "digits that are part of a word aren't doubtful" {

@@ -1,26 +1,39 @@
 // The words that the judges accept.
 import unicode
 import ./grid { Square, capital, spell }
+import ./problem { Problem }
 
 // Each word is spelled as it would be in a grid.
 pub type WordList { pub readonly spellings: Set<Text> }
 
-// Reads a word or a phrase from each line.
+// Reads a word or a phrase from each line. Fails if the list seems to be in another format, since
+// it would then seem that no answer deserves a hearing.
 pub fn WordList.parse(text: Str) -> WordList {
+  // **A list is refused exactly when more than half of the lines that give a word are doubtful.**
+  claim fails == (2 * lines_of(text).count(gives_doubtful_word) > lines_of(text).count(gives_word))
+
   // No line's word is lost, and no other word is added.
-  claim every line in lines_of(text) {
-    if spelling_on(line) is some(spelling) { result.spellings.has(spelling) }
+  claim if succeeds {
+    every line in lines_of(text) {
+      if spelling_on(line) is some(spelling) { result.spellings.has(spelling) }
+    }
   }
 
-  claim every spelling in result.spellings {
-    any line in lines_of(text) { spelling_on(line) == spelling }
+  claim if succeeds {
+    every spelling in result.spellings {
+      any line in lines_of(text) { spelling_on(line) == spelling }
+    }
   }
 
-  var spellings = Set<Text>()
+  var spellings = Set<Text>(), counted = 0, doubtful = 0
   for line in lines_of(text) {
-    if spelling_on(line) is some(spelling) { spellings.add(spelling) }
+    spelling = spelling_on(line) else continue
+    spellings.add(spelling)
+    counted += 1
+    if is_doubtful(line) { doubtful += 1 }
   }
 
+  if 2 * doubtful > counted { fail wrong_format(text, doubtful, counted) }
   WordList { spellings }
 }
 
@@ -32,10 +45,49 @@ fn lines_of(text: Str) -> List<Str> {
 // A line that begins with # is a comment, and what follows a semicolon or a tab is a score, as in
 // constructors' lists.
 fn spelling_on(untrimmed: Str) -> Text? {
-  line = unicode.trim_where(untrimmed, is_invisible)
+  line = trim_invisible(untrimmed)
   if line.starts_with("#") { return none }
   spelling = grid_spelling(line.cut(';').0.cut('\t').0)
   if spelling.is_empty() { none } else { spelling }
+}
+
+fn gives_word(line: Str) -> Bool { spelling_on(line) is not none }
+fn gives_doubtful_word(line: Str) -> Bool { gives_word(line) and is_doubtful(line) }
+
+// A doubtful line may be a phrase, like `Apollo 13`, or a word and its score in another format.
+fn is_doubtful(untrimmed: Str) -> Bool {
+  line = trim_invisible(untrimmed)
+  if line.has(';') or line.has('\t') { return false }
+  line.has(',') or line.has('/') or ends_in_separate_digits(line)
+}
+
+fn ends_in_separate_digits(line: Str) -> Bool {
+  (rest, digits) = unicode.split_suffix_where(line, unicode.is_digit)
+  if digits.is_empty() { return false }
+  before = rest.char_list().last() else return false
+  before.is_space() or unicode.is_punctuation_or_symbol(before)
+}
+
+// The advice comes last, so that a very long line can't scroll it off the screen.
+fn wrong_format(text: Str, doubtful: Int, counted: Int) -> Problem {
+  (number, line) = first_doubtful(text) else panic("a refused list has a doubtful line")
+  share = "{doubtful.with_commas()} of {counted.with_noun("line is", "lines are")}"
+  Problem {
+    message: "it seems to be in another format, since {share} doubtful. "
+      + "The first is line {number}, \"{line}\". "
+      + "Put a semicolon between each word and whatever follows it",
+  }
+}
+
+// Returns the line with its number in an editor, where only LF, CR LF and CR begin a new one.
+fn first_doubtful(text: Str) -> (Int, Text)? {
+  for index, editor_line in text.replace("\r\n", "\n").split_in(ascii_set("\r\n")) {
+    if lines_of(editor_line).first_where(gives_doubtful_word) is some(line) {
+      return (index + 1, trim_invisible(line))
+    }
+  }
+
+  none
 }
 
 // A character that no square can hold is kept, such as ₂ or an accent that's still apart from its
@@ -59,6 +111,8 @@ fn is_ignored(char: Char) -> Bool {
 fn is_invisible(char: Char) -> Bool {
   char.is_space() or unicode.category(char) is :control | :format
 }
+
+fn trim_invisible(line: Str) -> Str { unicode.trim_where(line, is_invisible) }
 
 pub fn WordList.has(self, word: [Square]) -> Bool {
   claim result == is_in_list(self, word)

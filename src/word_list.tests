@@ -31,13 +31,12 @@ test "a small digit or a lost letter isn't dropped from a word" {
 }
 
 test "a comment is a whole line, and a score begins at the first semicolon" {
-  expect is_listed("NO1", "No. #1") and is_listed("CAT", "cat;50;a pet")
+  expect is_listed("NO1", "dog\nNo. #1") and is_listed("CAT", "cat;50;a pet")
 }
 
-// NOTES.md asks the owner whether this is wanted.
 test "a comma, a space, a slash or a symbol doesn't end a word" {
-  line = each("cat,50", "cat 50", "cat/50", "cat$50")
-  expect is_listed("CAT50", line) and not is_listed("CAT", line)
+  list = "dog\n{each("cat,50", "cat 50", "cat/50", "cat$50")}"
+  expect is_listed("CAT50", list) and not is_listed("CAT", list)
 }
 
 test "a line can end in a lone CR" {
@@ -154,7 +153,7 @@ test "a list is refused if most of its words are doubtful, and otherwise has jus
     number = 1 + above.count("\n") + above.count("\r") - above.count("\r\n")
     expect outcome is :refused([message])
       and message.contains(" {doubtful} of {words.size} line")
-      and message.ends_with(" line {number}: {lines[first].content.text}")
+      and message.contains(" line {number}, \"{lines[first].content.text}\".")
   }
 }
 
