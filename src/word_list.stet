@@ -12,6 +12,11 @@ pub fn WordList.parse(text: Str) -> WordList {
   // **A list is refused exactly when more than half of the lines that give a word are doubtful.**
   claim fails == (2 * lines_of(text).count(gives_doubtful_word) > lines_of(text).count(gives_word))
 
+  // The message's advice works: a list with a semicolon after each word isn't refused.
+  claim if lines_of(text).all(line => not gives_word(line) or trim_invisible(line).has(';')) {
+    succeeds
+  }
+
   // No line's word is lost, and no other word is added.
   claim if succeeds {
     every line in lines_of(text) {
