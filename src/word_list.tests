@@ -112,6 +112,8 @@ table Content   | text: Str         | word: Str? | is_doubtful: Bool {
   slash         | "AC/DC"           | "ACDC"     | true
   spaced_digits | "Apollo 13"       | "APOLLO13" | true
   marked_digit  | "gnu:5"           | "GNU5"     | true
+  wide_digits   | "yak\u{3000}５０" | "YAK５０"  | true
+  small_digit   | "CO ₂"            | "CO₂"      | false
   negative      | "-40"             | "40"       | true
   comment       | "# animals"       | none       | false
   odd_comment   | "# and/or, 3"     | none       | false

@@ -1,8 +1,11 @@
 // Browses a round that's larger than a real tournament's: 2,000 grids of 21 by 21, and a list of
 // 500,000 words. A quarter of the grids are perfect, a quarter are noise and a quarter are empty.
 // The rest are a wholly different fill of listed words, which is the slowest kind to judge.
+// Then it checks that the same list is refused as CSV.
+import exec
 import io
 import random
+import settings
 import ./browser { Browser }
 
 const side = 21
@@ -45,6 +48,17 @@ fn is_white(row: Int, column: Int) -> Bool {
   0 <= row < side and 0 <= column < side and not is_black(row, column)
 }
 
+fn check_refusal(csv: Str) {
+  io.save("words.csv", csv)
+  program = settings.program("PROGRAM") else panic("PROGRAM isn't set")
+  run = exec.run("{program} round words.csv", timeout: 60s)
+  errors = run.error.utf8_lossy()
+  expected = `500,000 of 500,020 lines are doubtful. The first is line 21, "word0,50".`
+  if run.status is not :exited(1) or not errors.contains(expected) {
+    panic("it didn't refuse the list, but said {errors}")
+  }
+}
+
 fn main() {
   var rng = random.new(1)
   io.make_folders("round/grids")
@@ -82,4 +96,5 @@ fn main() {
   running.press("n".repeat(20), "Grid 21 of {quarter}")
   running.quit()
   Console.print("loaded in {loaded - started}, and browsed in {Clock.monotonic() - loaded}")
+  check_refusal(words.replace(";", ","))
 }
