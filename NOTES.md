@@ -1,21 +1,7 @@
 # Notes
 
 ## Open questions
-- **What is "an alternative" when a contestant also changed the crossing word elsewhere?** We judge
-  what each contestant really wrote. An alternative is a wrong answer together with the wrong letters
-  that are tied to it: those in the words that cross its wrong squares, those in the words that cross
-  *them*, and so on. So a corner that was refilled with real words is found, and one answer can be
-  defensible in some grids and not in others. The other reading, which puts the answer alone into the
-  solution, would flag it for a contestant whose crossing word is nonsense.
-- **Does a blank square make an entry "missed"?** We say yes, but the grids with a wrong letter and
-  the grids with a blank are shown in columns of their own, and the list can be sorted by either.
-- **Do puzzles have rebus squares?** The spec names no file formats. In ours a square holds one letter
-  or digit, so a rebus has to be transcribed as one character, and spelled that way in the word list.
-- **Which word lists will the judges use?** In ours only `;` or a tab ends a word, and other marks are
-  ignored, since phrases have them too (`Yes, dear`, `Apollo 13`, `AC/DC`). So other formats are misread
-  with no warning. `CAT,50` and `CAT 50` list CAT50, and then nothing is defensible. A spelling checker's
-  `cat/S` lists CATS, and `Ke$ha` lists KEHA. The alternative is to take a number at the end of a line as
-  a score, which would misread `Apollo 13`, or to have the judges name the format.
+None.
 
 ## Rules that must always hold
 1. A wrong square counts once for a contestant, although it spoils two entries.
@@ -26,8 +12,21 @@
 5. Under each clue, every contestant is counted once, for the answer that they wrote.
 6. No grid is left out or guessed at: if a file doesn't fit the puzzle, the judges are told.
 7. Browsing never changes a file.
+8. A word list in which most lines are doubtful, as README.md defines that, never opens a round. No other
+   list is refused for its format, and each of its lines is read the same way, doubtful or not.
 
 ## Other rules
+The owner has settled the first four.
+- An alternative is judged as each contestant really wrote it, with the wrong letters that are tied to
+  it: those in the words that cross its wrong squares, those in the words that cross *them*, and so on.
+  So one answer can be defensible in some grids and not in others.
+- A blank makes an entry missed, and wrong letters and blanks keep columns of their own.
+- A square holds one character, so a rebus is transcribed as one.
+- The word list has one format. The program refuses others, and doesn't guess at them.
+- A line that gives no word, such as `,,` or `;50`, doesn't count for or against a word list. Any space or
+  invisible character at either end of a line is left out. In telling whether a line is doubtful, the
+  digits, spaces, punctuation and symbols of every script count, but only the plain `,`, `/` and `;`.
+- A doubtful line's number counts LF, CR LF and a lone CR, as editors do, and no other line break.
 - An entry is a whole run of two or more white squares. A white square that's in no entry still counts
   in a contestant's totals.
 - Every entry needs exactly one clue, which may be empty. A clue for a number that the grid doesn't

@@ -46,6 +46,29 @@ case. [sample/](sample) has one of each.
 
 If a file doesn't fit the puzzle, the program says what's wrong with it, and exits with 1.
 
+A square holds one character. To transcribe a rebus, choose a digit that the puzzle doesn't use, and write
+it for that square in the solution, in each grid that has the rebus right, and in the list's words. If 1
+stands for HEART, then SWEETHEART is `SWEET1`. Where a contestant wrote something else there, use another
+character.
+
+### Word lists in other formats
+The program doesn't guess at other formats, such as `gel,50`, `gel 50` or `gel/SM`. It refuses them, by
+one rule:
+
+- Only lines that give a word count. Comments and empty lines don't, and nor do spaces and tabs at either
+  end of a line.
+- A line is *doubtful* if it has no semicolon or tab, and it either has a comma or a slash, or ends in
+  digits that have a space, a punctuation mark or a symbol just before them.
+- If more than half of the lines that count are doubtful, the list is refused, with exit code 1. The
+  message says how many are doubtful, and shows the first with its line number.
+
+To mend the list, put a semicolon between each word and whatever follows it, as in `gel;50`. A phrase can
+end in one, as in `Apollo 13;`.
+
+**Where half of the lines or fewer are in another format, they're read as phrases, with no warning.** So
+`Apollo 13` lists APOLLO13 and `AC/DC` lists ACDC, but a stray `gel,50` lists GEL50, and not GEL. Nor is
+there a warning for a format whose lines aren't doubtful, such as `50 gel`.
+
 ## What's proved
 The proofs begin with the squares that were read from the files, and end with the figures that are
 handed to the screens. They're about calls that return, so they don't rule out a panic.
@@ -60,7 +83,9 @@ handed to the screens. They're about calls that return, so they don't rule out a
   same goes for an answer's squares, and for the round's totals. The perfect grids are those that equal
   the solution.
 - **The word list.** A word is listed exactly when some line of the list gives just its letters, so one
-  with a blank never is. Where a line ends, and which letters it gives, are only tested.
+  with a blank never is. A list is refused for its format exactly when more than half of the lines that
+  give a word are doubtful, and never if each of them has a semicolon. Where a line ends, which letters it
+  gives, whether it's doubtful, and what the refusal says, are only tested.
 - **Verdicts.** An alternative is called defensible exactly when every entry that it changes is listed.
   The verdict names just those entries, or else one of them that isn't listed.
 - **Answers.** Each word that was written in an entry is one answer, and the most frequent comes first.
@@ -86,4 +111,4 @@ the folder and the file that you name.
   the wording of verdicts, the colors, and the entries that are listed beside a grid. Each page's tables
   are compared with a plain model (src/model.tests) on generated rounds of one 3 by 3 puzzle.
 - Size and speed. A script browses 2,000 grids of 21 by 21 with a list of 500,000 words, which load in
-  a few seconds.
+  a few seconds, and checks that the same list is refused as CSV.
