@@ -1,7 +1,11 @@
 # Notes
 
 ## Open questions
-None.
+- Should accepting an alternative ever cost a contestant a forgiven square? By the rule for overlaps it
+  can: one of three squares is taken first, and may displace two of two squares each. The program follows
+  that rule.
+- After `n` or `p` in a grid that was opened from a list of contestants, which row should going back
+  select? The program selects the grid that was shown last, as it does on an answer's page.
 
 ## Rules that must always hold
 1. A wrong square counts once for a contestant, although it spoils two entries.
@@ -11,9 +15,15 @@ None.
 4. The entries have the numbers that they'd have in the printed puzzle.
 5. Under each clue, every contestant is counted once, for the answer that they wrote.
 6. No grid is left out or guessed at: if a file doesn't fit the puzzle, the judges are told.
-7. Browsing never changes a file.
+7. Browsing never changes a file. Only making or undoing a ruling does, and only the rulings file.
 8. A word list in which most lines are doubtful, as README.md defines that, never opens a round. No other
    list is refused for its format, and each of its lines is read the same way, doubtful or not.
+9. Only a wrong letter is forgiven, once, and only by an accepted alternative. A contestant's remaining and
+   forgiven squares add up to those that they got wrong.
+10. A grid is perfect only if each entry has the solution's word or an accepted alternative's.
+11. A ruling that's shown as made is saved, and a failed save loses no earlier one.
+12. Changing the clues, the word list or the grids loses no ruling. A rulings file that's damaged, or was
+    made for another solution, is refused and left alone.
 
 ## Other rules
 The owner has settled the first four.
@@ -28,7 +38,7 @@ The owner has settled the first four.
   digits, spaces, punctuation and symbols of every script count, but only the plain `,`, `/` and `;`.
 - A doubtful line's number counts LF, CR LF and a lone CR, as editors do, and no other line break.
 - An entry is a whole run of two or more white squares. A white square that's in no entry still counts
-  in a contestant's totals.
+  in a contestant's totals, but is in no alternative, so it can't be forgiven.
 - Every entry needs exactly one clue, which may be empty. A clue for a number that the grid doesn't
   have is refused.
 - Spaces and empty lines in a grid are ignored, so a space is never a blank square.
@@ -45,9 +55,25 @@ The owner has settled the first four.
 - A round with no grids is refused, and so is a word list with no words.
 - Entries that tie are in the order of the clues, and answers that tie are in alphabetical order. An
   answer's defensible grids come first, and otherwise grids are in the order of their files' names.
+- In that order, a run of digits in any script goes by its value, and all else by its character code, so
+  capitals come first. Names that differ only in leading zeros go by character code too.
 - The correct answer is listed among the others, but an entry opens on its commonest wrong one.
 - A filter finds the entries that match all of its words, in either case. While it's typed, Up and Down
   move in the list.
 - The pages need a screen of 60 by 16 or more. Above a table, a clue is cut to four rows, and it can be
   read whole beside a grid.
-- The files are read once, so a corrected grid shows only after a restart.
+- The round and the word list are read once, so a corrected grid shows only after a restart.
+- The rulings file is read again for each ruling, so judges who share one keep each other's rulings, and
+  see them from then on. On the same alternative, the later ruling stands. If the file has gone, it's
+  written again with the rulings that are on the screen.
+- If a save fails after the file has changed, the screen shows what the file has, with a warning.
+- `u` on an undecided alternative does nothing, so it doesn't create the file.
+- An empty rulings file is damaged, and so is one that was edited, apart from its line ends or a
+  byte-order mark.
+- An alternative that's listed only for its ruling stays after `u`, until the hearings are opened again.
+- The list of those who have an alternative has the same figures and filter as the list of all contestants.
+  A filter is matched whole, spaces included, and doesn't change the totals.
+- A grid that's opened from those lists starts on the alternative's first entry, or else on the first that
+  it missed. If it missed none, all the entries are listed.
+- The CSV is UTF-8, its lines end in LF, and names are given exactly, even one that a spreadsheet would take
+  for a formula.
