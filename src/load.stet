@@ -3,6 +3,7 @@ import io
 import ./clues
 import ./contestant { Contestant, is_marked }
 import ./grid { Grid }
+import ./name_order
 import ./problem { Problem }
 import ./puzzle { Puzzle }
 import ./round { Round }
@@ -42,11 +43,13 @@ fn read_contestants(folder: Path, solution: Grid) -> List<Contestant> {
   claim if succeeds {
     any io.list_names(listed) returned names {
       listed == folder
-        and result.map(each => "{each.name}.txt") == names.filter(name => not name.starts_with("."))
+        and result.map(each => "{each.name}.txt")
+          == name_order.sorted(names).filter(name => not name.starts_with("."))
     }
   }
 
-  file_names = io.list_names(folder) catch e { fail Refusal { lines: [e.unquoted()] } }
+  listed_names = io.list_names(folder) catch e { fail Refusal { lines: [e.unquoted()] } }
+  file_names = name_order.sorted(listed_names)
   var contestants = List<Contestant>(), lines = List<Text>()
   for index, file_name in file_names {
     invariant if lines.is_empty() {

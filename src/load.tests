@@ -28,6 +28,17 @@ test "hidden files and byte-order marks are ignored" {
   expect contestant_names() == "Abe Bea Cyd Dov Eli Fay Gus Hal Jr."
 }
 
+test "digits in names go by value, among the contestants and among bad grids" {
+  for name in ["129 Solver", "13 Solver"] { write("final/grids/{name}.txt", fixture.solution_text) }
+  expect contestant_names().starts_with("13 Solver 129 Solver Abe")
+
+  for name in ["129 Solver", "13 Solver"] { write("final/grids/{name}.txt", "") }
+  expect refusal_lines() == [
+    "final/grids/13 Solver.txt: it has no squares",
+    "final/grids/129 Solver.txt: it has no squares",
+  ]
+}
+
 test "every bad grid is reported" {
   write("final/grids/Abe.txt", "CAT\nARE")
   write("final/grids/Bea.txt~", "CAT\nARE\nBEN")
