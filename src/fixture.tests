@@ -1,5 +1,6 @@
 // A small round for the tests to share.
 import system { FakeDisk }
+import ./alternative { Alternative }
 import ./clues
 import ./contestant { Contestant }
 import ./grid { Grid }
@@ -30,11 +31,20 @@ pub const grid_texts: List<(Str, Str)> = [
   ("Gus", "CAT A.. ..X"),
 ]
 
+// Spaces part the rows.
+pub fn grid_of(rows: Str) -> Grid { Grid.parse(rows.replace(" ", "\n")) }
+
+pub fn small_puzzle() -> Puzzle { Puzzle.new(Grid.parse(solution_text)) }
+
+// Returns the one alternative in a grid of the small puzzle.
+pub fn alternative_of(rows: Str) -> Alternative {
+  [only] = alternative.all_in(small_puzzle(), grid_of(rows)) else panic("it hasn't just one")
+  only
+}
+
 pub fn round_of(solution: Str, grids: [(Str, Str)]) -> Round {
   puzzle = Puzzle.new(Grid.parse(solution))
-  contestants = grids.map(
-    ((name, rows)) => Contestant.new(name, Grid.parse(rows.replace(" ", "\n")), puzzle.solution)
-  )
+  contestants = grids.map(((name, rows)) => Contestant.new(name, grid_of(rows), puzzle.solution))
   Round.new(
     puzzle,
     clues.parse(clues_text, puzzle.entries),

@@ -60,6 +60,27 @@ pub fn judge(puzzle: Puzzle, words: WordList, grid: Grid, start: EntryId) -> Ver
   :defensible(changed)
 }
 
+// Returns all the entries that the alternative at `start` changes, whether they're listed or not.
+pub fn changed_entries(puzzle: Puzzle, grid: Grid, start: EntryId) -> List<EntryId> {
+  require grid.squares.size == puzzle.solution.squares.size, start < puzzle.entries.size
+
+  claim result.has(start) and is_closed(puzzle, grid, result)
+  claim every id in result {
+    id < puzzle.entries.size and is_changed_with(puzzle, grid, start, id)
+  }
+
+  var changed: List<EntryId> = [start], checked: Size = 0
+  while checked < changed.size {
+    invariant every id in changed { is_changed_with(puzzle, grid, start, id) }
+    invariant every id in changed[..checked] { has_all_tied_to(puzzle, grid, id, changed) }
+
+    add_new(edit changed, tied_entries(puzzle, grid, changed[checked]))
+    checked += 1
+  }
+
+  changed
+}
+
 fn add_new(edit ids: List<EntryId>, more: [EntryId]) {
   claim ids.size >= old ids.size and ids[..old ids.size] == old ids
   claim every id: EntryId { ids.has(id) == ((old ids).has(id) or more.has(id)) }

@@ -1,0 +1,71 @@
+// An alternative apart from any one grid: the wrong letters that are tied together, and their
+// squares.
+import ./grid { Grid, Square, spell }
+import ./marking { mark }
+import ./puzzle { EntryId, Puzzle }
+import ./verdict { changed_entries }
+
+pub data Letter { position: Size, char: Char }
+
+// The letters are in reading order, so the same letters in the same squares are one value.
+pub data Alternative { letters: List<Letter> }
+
+// Returns each group of wrong letters that are tied together in the grid.
+pub fn all_in(puzzle: Puzzle, grid: Grid) -> List<Alternative> {
+  var found = List<Alternative>(), covered = Set<EntryId>()
+  for id in puzzle.entry_ids() {
+    if covered.has(id) or wrong_letters_in(puzzle, grid, id).is_empty() { continue }
+    changed = changed_entries(puzzle, grid, id)
+    var letters = changed.flat_map(each => wrong_letters_in(puzzle, grid, each))
+    letters.sort_by(letter => letter.position)
+    letters.dedup()
+    found.push(Alternative { letters })
+    covered.extend(changed)
+  }
+
+  found
+}
+
+fn wrong_letters_in(puzzle: Puzzle, grid: Grid, id: EntryId) -> List<Letter> {
+  puzzle.entries[id].positions.filter_map(position => {
+    square = grid.squares[position]
+    if square is :letter(char) and mark(puzzle.solution.squares[position], square) is :wrong {
+      Letter { position, char }
+    } else {
+      none
+    }
+  })
+}
+
+// Whether the grid has all of its letters, whatever else is wrong or blank.
+pub fn Alternative.is_in(self, grid: Grid) -> Bool {
+  @letters.all(letter => grid.squares[letter.position] == :letter(letter.char))
+}
+
+// Returns the entries that it changes, in the order of the clues.
+pub fn Alternative.entries(self, puzzle: Puzzle) -> List<EntryId> {
+  var ids = @letters.flat_map(letter => puzzle.entries_at[letter.position])
+  ids.sort()
+  ids.dedup()
+  ids
+}
+
+// Returns the solution with just these letters changed.
+pub fn Alternative.alone_in(self, solution: Grid) -> Grid {
+  var squares = copy solution.squares
+  for letter in @letters { squares[letter.position] = :letter(letter.char) }
+  Grid { width: solution.width, squares }
+}
+
+// Names the words that it alone makes in the solution, as in "19A GEL, 15D ELL".
+pub fn Alternative.title(self, puzzle: Puzzle) -> Text {
+  grid = @alone_in(puzzle.solution)
+  @entries(puzzle)
+    .map(id => "{puzzle.entries[id].label()} {spell(puzzle.entries[id].word_in(grid))}")
+    .join(", ")
+}
+
+// Sorts alternatives by their squares in reading order, and then by their letters.
+pub fn Alternative.reading_order(self) -> (List<Size>, List<Char>) {
+  (@letters.map(letter => letter.position), @letters.map(letter => letter.char))
+}
