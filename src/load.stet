@@ -1,4 +1,4 @@
-// Reads a round from its files.
+// Reads a round and its rulings from their files.
 import io
 import ./clues
 import ./contestant { Contestant, is_marked }
@@ -7,6 +7,8 @@ import ./name_order
 import ./problem { Problem }
 import ./puzzle { Puzzle }
 import ./round { Round }
+import ./rulings { Rulings }
+import ./rulings_text
 import ./word_list { WordList }
 
 // Each line names a file, and says what's wrong with it.
@@ -31,6 +33,10 @@ pub fn read_round(folder: Path, word_file: Path) -> Round {
   })
 
   Round.new(puzzle, entry_clues, contestants, words)
+}
+
+pub fn read_rulings(path: Path, puzzle: Puzzle) -> Rulings {
+  parse_file(path, text => rulings_text.parse(text, puzzle))
 }
 
 // Reports every bad grid, and not just the first, so that they can all be mended at once.

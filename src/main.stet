@@ -1,6 +1,7 @@
-// wrong_squares ROUND WORDS
+// wrong_squares ROUND WORDS [RULINGS] [--results]
 //
-// Loads a tournament round, and lets the judges browse its wrong answers until they quit.
+// Loads a tournament round, and lets the judges browse its wrong answers and rule on them until
+// they quit, or else prints the results.
 import cli
 import io
 import screen_io { ScreenIo }
@@ -10,7 +11,9 @@ import extra/term_ui as ui
 import ./app { App }
 import ./load
 import ./looks
+import ./results
 import ./round { Round }
+import ./rulings { Rulings }
 import ./view
 
 // **Browsing never changes a file.**
@@ -18,11 +21,13 @@ claim never uses files except [files.read]
 
 // Browses the wrong answers in a round of a crossword tournament.
 data Options {
-  round: cli.File,  // a folder with solution.txt, clues.txt and grids/NAME.txt
-  words: cli.File,  // a word list, with one word on each line
+  round: cli.File,     // a folder with solution.txt, clues.txt and grids/NAME.txt
+  words: cli.File,     // a word list, with one word on each line
+  rulings: cli.File?,  // the file that keeps the judges' rulings
+  results: Bool,       // print each contestant's figures as CSV, and exit
 }
 
-Options is cli.Cli { round as "ROUND", words as "WORDS" }
+Options is cli.Cli { round as "ROUND", words as "WORDS", rulings as "RULINGS" }
 
 // How long the program has to finish after a signal such as SIGTERM.
 const time_to_stop = 5s
@@ -44,12 +49,29 @@ fn run_on_screen(round_name: Str, round: Round) -> ui.Ending {
   ending
 }
 
-fn main() -> u8 {
+fn read_files(options: Options) -> (Round, Rulings) {
+  round = load.read_round(options.round.path(), options.words.path())
+  file = options.rulings else return (round, Rulings.new())
+  made = load.read_rulings(file.path(), round.puzzle)
+  (round, made)
+}
+
+fn print_results(round: Round, made: Rulings) -> u8 {
+  io.write_stdout(results.as_csv(round, made)) catch e {
+    return io.report(1, "wrong_squares: can't print the results: {e}")
+  }
+
+  0
+}
+
+pub fn main() -> u8 {
   options = cli.read<Options>("wrong_squares") catch e { return cli.report(e) }
-  round = load.read_round(options.round.path(), options.words.path()) catch refusal {
+  (round, made) = read_files(options) catch refusal {
     for line in refusal.lines { Log.line("wrong_squares: {system.unquoted_line(line)}") }
     return 1
   }
+
+  if options.results { return print_results(round, made) }
 
   ending = run_on_screen(options.round.text(), round) catch e {
     return io.report(1, "wrong_squares: can't use the terminal: {e}")

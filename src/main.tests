@@ -50,6 +50,12 @@ test "a round with bad grids isn't shown" {
   ]
 }
 
+test "results that can't be printed aren't a success" {
+  Env.arguments = ["final", "words.txt", "--results"]
+  Stdout.write_unbuffered.answer_next(:failed(:full))
+  expect main() == 1 and Log.lines.any(line => line.contains("can't print the results"))
+}
+
 test "both operands are needed" {
   Env.arguments = ["final"]
   expect main() == 2
