@@ -1,12 +1,14 @@
-// Where the judge is in a round. The round itself never changes, and is kept outside this state,
-// which is copied for every key.
+// Where the judge is in a round, and the rulings so far. The round itself never changes, and is
+// kept outside this state, which is copied for every key.
 import ./contestant { Contestant }
+import ./hearings { Hearing }
 import ./listing { Listing }
 import ./puzzle { EntryId }
 import ./round { Answer, Round }
+import ./rulings { Rulings }
 
-// Each page is opened from the one before it.
-pub type Page = entries | answers | crossings | grid
+// `Page.opener` says which page each is opened from.
+pub type Page = entries | answers | crossings | grid | hearings
 
 pub data App {
   page: Page = :entries,
@@ -21,6 +23,10 @@ pub data App {
   attempt: Size = 0,
   // The entry that's picked out in that attempt's grid.
   picked_entry: EntryId = 0,
+  rulings: Rulings = Rulings.new(),
+  // These are worked out when their page is opened, so that no row moves while a judge is ruling.
+  hearings: Frozen<List<Hearing>> = Frozen.of([]),
+  hearing_row: Size = 0,
 }
 
 // Starts on the commonest answer that has a wrong letter, since that's what a judge is looking for.
@@ -54,9 +60,17 @@ pub fn App.opened_contestant(self, round: Round) -> read Contestant {
   round.contestants[@opened_answer(round).attempts[@attempt].contestant]
 }
 
-pub fn App.go_back(edit self) {
-  @page = match @page {
-    :entries | :answers => :entries
+pub fn App.open_hearings(edit self, round: Round) {
+  @page = :hearings
+  @hearings = Frozen.of(hearings.all(round, @rulings))
+  @hearing_row = 0
+}
+
+pub fn App.go_back(edit self) { @page = @page.opener() }
+
+pub fn Page.opener(self) -> Page {
+  match self {
+    :entries | :answers | :hearings => :entries
     :crossings => :answers
     :grid => :crossings
   }

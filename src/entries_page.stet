@@ -1,5 +1,6 @@
 // The first page: the puzzle's entries, and how many grids missed each.
 import extra/term_ui as ui
+import extra/tui { Run }
 import ./app { App }
 import ./grid { spell }
 import ./keys
@@ -16,6 +17,11 @@ pub fn show(round: Round, edit state: App) {
   if state.is_typing_query { query_input(edit state) } else { listing_controls(edit state) }
   if state.listing != listing_before { state.entry_row = 0 }
 
+  entry_list(round, edit state)
+  if not state.is_typing_query { judging_keys(round, edit state) }
+}
+
+fn entry_list(round: Round, edit state: App) {
   ids = state.listing.entries(round)
   shown = "{ids.size} of {round.puzzle.entries.size.with_noun("entry", "entries")}"
   title = "Grids that missed each entry: {shown}, {state.listing.order.title}"
@@ -27,6 +33,12 @@ pub fn show(round: Round, edit state: App) {
   id = ids[state.entry_row]
   preview(round, id)
   if not state.is_typing_query and keys.is_open_pressed("answers") { state.open_entry(round, id) }
+}
+
+// These have a row of their own, since the line of help has no room for them on a narrow screen.
+fn judging_keys(round: Round, edit state: App) {
+  ui.styled_text([Run { text: "h " }, Run { text: "hearings", style: looks.muted }])
+  if ui.is_pressed(:char('h')) { state.open_hearings(round) }
 }
 
 fn query_input(edit state: App) {

@@ -1,5 +1,6 @@
 // A small round for the tests to share.
 import system { FakeDisk }
+import extra/tui { Frame }
 import ./alternative { Alternative }
 import ./clues
 import ./contestant { Contestant }
@@ -70,4 +71,13 @@ pub fn disk_with_round() -> FakeDisk {
   }
 
   disk
+}
+
+// Returns the lines that have text, with single spaces and no borders.
+pub fn lines_of(frame: Frame) -> List<Text> {
+  frame.text()
+    .lines()
+    .map(line => line.chars.map(char => if char is '─'..='╿' { " " } else { "{char}" }).join(""))
+    .map(line => line.words().list().join(" "))
+    .filter(line => not line.is_empty())
 }

@@ -1,5 +1,6 @@
 // These tests run the real main on the sample round, on a simulated machine.
-import server/scenarios { CommandResult, read_file, run_command, write_file }
+import extra/tui
+import server/scenarios { CommandResult, HostProcess, read_file, run_command, wait, write_file }
 import ./fixture { grid_of }
 import ./main
 import ./puzzle { Puzzle }
@@ -25,6 +26,30 @@ fn results(arguments: Str = operands) -> List<Text> {
 
 fn refusal(message: Str) -> CommandResult {
   CommandResult { exit_code: 1, stderr: "wrong_squares: {message}\n" }
+}
+
+fn open(arguments: Str = operands) -> HostProcess {
+  app = scenarios.start_command(arguments, has_terminal: true)
+  wait(1s)
+  app
+}
+
+fn frame_of(app: HostProcess) -> tui.Frame {
+  var pane = tui.Pane.new(80, 24, 0)
+  _ = pane.push(app.terminal_output().bytes)
+  pane.frame(0)
+}
+
+// Types the keys, and returns the screen's lines.
+fn press(app: HostProcess, keys: Str) -> List<Text> {
+  app.type_text(keys)
+  wait(1s)
+  fixture.lines_of(frame_of(app))
+}
+
+fn quit(app: HostProcess) {
+  app.type_text("q")
+  expect app.wait_for_exit(1s) == 0
 }
 
 fn accept_gel() {
@@ -87,5 +112,23 @@ test "another solution's rulings file is refused and left alone, and so is a wor
     expect run_command("round words.txt words.txt {flag}")
       == refusal("words.txt: it isn't a rulings file")
     expect read_file("rulings.txt") == saved and read_file("words.txt") == words
+  })
+}
+
+test "the sample has five alternatives, and browsing them makes no file" with scenarios {
+  with_sample(() => {
+    app = open()
+    expect press(app, "h")[1..8] == [
+      "Hearings: 5 alternatives",
+      "Words Listed Grids Ruling",
+      "19A GEL, 15D ELL yes 6 undecided",
+      "1A GAP, 1D GEL yes 1 undecided",
+      "1A RAP, 1D REL no 2 undecided",
+      "11A TAP, 4D SHEPANG no 2 undecided",
+      "17A NIX, 19A GEL, 15D EXL no 1 undecided",
+    ]
+    quit(app)
+    expect read_file("rulings.txt") is none
+    expect run_command("{operands} --results").exit_code == 1
   })
 }

@@ -39,6 +39,12 @@ pub fn read_rulings(path: Path, puzzle: Puzzle) -> Rulings {
   parse_file(path, text => rulings_text.parse(text, puzzle))
 }
 
+// The file is created by the first ruling, so until then it's missing.
+pub fn read_rulings_if_any(path: Path, puzzle: Puzzle) -> Rulings {
+  exists = io.exists(path) catch e { fail Refusal { lines: [e.unquoted()] } }
+  if exists { read_rulings(path, puzzle) } else { Rulings.new() }
+}
+
 // Reports every bad grid, and not just the first, so that they can all be mended at once.
 fn read_contestants(folder: Path, solution: Grid) -> List<Contestant> {
   claim if succeeds {

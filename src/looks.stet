@@ -12,6 +12,7 @@ pub const heading = Style { bold: true }
 pub const muted = Style { dim: true }
 pub const wrong = Style { color: :red }
 pub const blank = Style { color: :yellow }
+pub const forgiven = Style { color: :green }
 pub const defensible = Style { color: :green, bold: true }
 
 // The usual theme underlines a selected row that hasn't the focus, which hides its wrong letters.

@@ -36,8 +36,8 @@ const time_to_stop = 5s
 const screen_options = ui.Options { theme: looks.theme, uses_alt: false }
 
 // Takes over the terminal, runs the view until it ends, and then puts the terminal back.
-fn run_on_screen(round_name: Str, round: Round) -> ui.Ending {
-  var state = App {}
+fn run_on_screen(round_name: Str, round: Round, made: Rulings) -> ui.Ending {
+  var state = App { rulings: made }
   (ending, received) = terminal.full_screen(time_to_stop, screen => with ScreenIo = screen.io() {
     ui.run(edit state, screen_options, (edit draft, edit provider) => with ui.View = edit provider {
       view.show(round_name, round, edit draft)
@@ -52,7 +52,14 @@ fn run_on_screen(round_name: Str, round: Round) -> ui.Ending {
 fn read_files(options: Options) -> (Round, Rulings) {
   round = load.read_round(options.round.path(), options.words.path())
   file = options.rulings else return (round, Rulings.new())
-  made = load.read_rulings(file.path(), round.puzzle)
+
+  // A slip in the file's name mustn't send the scorers unrevised figures.
+  made = if options.results {
+    load.read_rulings(file.path(), round.puzzle)
+  } else {
+    load.read_rulings_if_any(file.path(), round.puzzle)
+  }
+
   (round, made)
 }
 
@@ -73,7 +80,7 @@ pub fn main() -> u8 {
 
   if options.results { return print_results(round, made) }
 
-  ending = run_on_screen(options.round.text(), round) catch e {
+  ending = run_on_screen(options.round.text(), round, made) catch e {
     return io.report(1, "wrong_squares: can't use the terminal: {e}")
   }
 

@@ -6,17 +6,19 @@ import ./crossings_page
 import ./entries_page
 import ./grid { spell }
 import ./grid_page
+import ./hearings_page
 import ./keys
 import ./looks
 import ./round { Round }
 
 pub fn show(round_name: Str, round: Round, edit state: App) {
-  ui.label(trail(round_name, round, state), style: looks.heading)
+  ui.label(trail(round_name, round, state, state.page), style: looks.heading)
   match state.page {
     :entries => entries_page.show(round, edit state)
     :answers => answers_page.show(round, edit state)
     :crossings => crossings_page.show(round, edit state)
     :grid => grid_page.show(round, edit state)
+    :hearings => hearings_page.show(round, edit state)
   }
 
   if state.page is not :entries and keys.is_back_pressed() { state.go_back() }
@@ -25,10 +27,14 @@ pub fn show(round_name: Str, round: Round, edit state: App) {
 }
 
 // Names what was opened on the way to this page.
-fn trail(round_name: Str, round: Round, state: App) -> Text {
-  var steps: List<Text> = [round_name]
-  if Int(state.page) >= Int(Page.answers) { steps.push(round.puzzle.entries[state.entry].title()) }
-  if Int(state.page) >= Int(Page.crossings) { steps.push(spell(state.opened_answer(round).word)) }
-  if state.page is :grid { steps.push(state.opened_contestant(round).name) }
-  steps.join(" › ")
+fn trail(round_name: Str, round: Round, state: App, page: Page) -> Text {
+  step: Text = match page {
+    :entries => return round_name
+    :answers => round.puzzle.entries[state.entry].title()
+    :crossings => spell(state.opened_answer(round).word)
+    :grid => state.opened_contestant(round).name
+    :hearings => "Hearings"
+  }
+
+  "{trail(round_name, round, state, page.opener())} › {step}"
 }

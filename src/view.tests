@@ -1,6 +1,6 @@
 // A Session runs the view with no terminal.
 import extra/tui { Frame, Style }
-import ./fixture { small_round }
+import ./fixture { lines_of, small_round }
 import ./model
 import ./word_list { WordList }
 
@@ -31,15 +31,6 @@ fn frame_after(round: Round, size: (Int, Int), groups: [Str]) -> Frame {
   render(round, edit session, edit state)
 }
 
-// Returns the lines that have text, with single spaces and no borders.
-fn lines_of(frame: Frame) -> List<Text> {
-  frame.text()
-    .lines()
-    .map(line => line.chars.map(char => if char is '─'..='╿' { " " } else { "{char}" }).join(""))
-    .map(line => line.words().list().join(" "))
-    .filter(line => not line.is_empty())
-}
-
 fn screen_after(groups: [Str]) -> List<Text> {
   lines_of(frame_after(small_round(), (80, 24), groups))
 }
@@ -58,6 +49,7 @@ test "the first page lists the most missed entries first" {
     "1D CAB Taxi 1 · 1 ·",
     "1-Across: Tom, for one",
     "Commonest wrong answer: CAP, in 3 grids",
+    "h hearings",
     "/ filter d defensible s sort enter answers q quit",
   ]
 }
@@ -456,7 +448,7 @@ fn check_way_to_grid(grids: [Text], row: Size, index: Size) {
 
   var keys = "sss{down.repeat(row)}"
   previewed = lines_of(frame_after(round, tall_screen, [keys]))
-  expect previewed.last_items(3)[..2] == [clue.line(), model.preview_line(grids, clue)]
+  expect previewed.last_items(4)[..2] == [clue.line(), model.preview_line(grids, clue)]
 
   keys += enter
   answers = frame_after(round, tall_screen, [keys])
@@ -536,4 +528,31 @@ test "each page shows its selected row and its keys, whatever the clue and the s
     expect ui.highlighted_text(frame).words().list().join(" ").contains(selected)
     expect frame.text().contains("q quit")
   }
+}
+
+test "h lists the alternatives, and counts a grid that has one inside a larger one" {
+  expect screen_after(["h"]) == [
+    "final › Hearings",
+    "Hearings: 4 alternatives",
+    "Words Listed Grids Ruling",
+    "1A CAP, 3D PEN yes 3 undecided",
+    "5A BEX, 3D TEX no 2 undecided",
+    "1A COT, 2D ORE no 1 undecided",
+    "1A CAP, 5A BEX, 3D PEX no 1 undecided",
+    "1A CAP, 3D PEN",
+    "escape back q quit",
+  ]
+}
+
+test "alternatives that tie go by their squares, and then by their letters" {
+  round = round_with(["CATAREBEA", "YAPAREBEN", "WAZAREBEN", "ZZTAREBEN", "VATAREBEN"])
+  expect table_in(frame_after(round, tall_screen, ["h"]), "Hearings").map(row => row[..6])
+    == ["1A VAT", "1A ZZT", "1A WAZ", "1A YAP", "5A BEA"]
+}
+
+test "the hearings open even if no entry matches, or if there are none" {
+  expect screen_after(["/zzz\r", "h"])[0] == "final › Hearings"
+  expect screen_after(["/", "h"]).has("Filter: h")
+  expect lines_of(frame_after(round_with(["CAT___BEN"]), (80, 24), ["h", enter, "a"]))
+    .has("No entry has a wrong letter.")
 }
