@@ -14,7 +14,7 @@ import ./word_list { WordList }
 // Each line names a file, and says what's wrong with it.
 pub data Refusal { lines: List<Text> } where not lines.is_empty()
 
-const byte_order_mark = "\u{feff}"
+pub const byte_order_mark = "\u{feff}"
 
 pub fn read_round(folder: Path, word_file: Path) -> Round {
   claim if succeeds {
