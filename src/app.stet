@@ -27,6 +27,8 @@ pub data App {
   // These are worked out when their page is opened, so that no row moves while a judge is ruling.
   hearings: Frozen<List<Hearing>> = Frozen.of([]),
   hearing_row: Size = 0,
+  // Why the last ruling wasn't made.
+  notice: Text? = none,
 }
 
 // Starts on the commonest answer that has a wrong letter, since that's what a judge is looking for.
@@ -64,6 +66,7 @@ pub fn App.open_hearings(edit self, round: Round) {
   @page = :hearings
   @hearings = Frozen.of(hearings.all(round, @rulings))
   @hearing_row = 0
+  @notice = none
 }
 
 pub fn App.go_back(edit self) { @page = @page.opener() }

@@ -1,15 +1,14 @@
 // These tests run the real main on the sample round, on a simulated machine.
 import extra/tui
 import server/scenarios { CommandResult, HostProcess, read_file, run_command, wait, write_file }
-import ./fixture { grid_of }
+import ./fixture
 import ./main
-import ./puzzle { Puzzle }
-import ./rulings { Rulings }
-import ./rulings_text
-import ./alternative
 
 const sample_files = embed "../sample/"
 const operands = "round words.txt rulings.txt"
+const down = "\x1b[B"
+const home = "\x1b[H"
+const end = "\x1b[F"
 const solution = "TAP#SOY ERA#HUE LETTERS ##TAB## OPERATE AIR#NIL TEN#GEM"
 
 fn with_sample(scene: fn()) {
@@ -52,11 +51,11 @@ fn quit(app: HostProcess) {
   expect app.wait_for_exit(1s) == 0
 }
 
-fn accept_gel() {
-  sample = Puzzle.new(grid_of(solution))
-  var made = Rulings.new()
-  made.set(alternative.all_in(sample, grid_of(solution.replace("GEM", "GEL")))[0], :accepted)
-  write_file("rulings.txt", rulings_text.format(sample, made))
+// Runs the program to type these keys on the hearings page.
+fn rule(keys: Str) {
+  app = open()
+  _ = press(app, "h{keys}")
+  quit(app)
 }
 
 const results_with_gel = """
@@ -78,7 +77,7 @@ const results_with_gel = """
 
 test "the results are printed with no terminal" with scenarios {
   with_sample(() => {
-    accept_gel()
+    rule("a")
     expect run_command(each("{operands} --results", "--results {operands}"))
       == CommandResult { stdout: results_with_gel }
   })
@@ -102,7 +101,7 @@ test "a name is printed exactly, in quotes if it needs them" with scenarios {
 test "another solution's rulings file is refused and left alone, and so is a word list"
     with scenarios {
   with_sample(() => {
-    accept_gel()
+    rule("a")
     (saved, words) = (read_file("rulings.txt"), read_file("words.txt"))
     write_grid("solution", solution.replace("TEN", "TEA"))
 
@@ -127,8 +126,127 @@ test "the sample has five alternatives, and browsing them makes no file" with sc
       "11A TAP, 4D SHEPANG no 2 undecided",
       "17A NIX, 19A GEL, 15D EXL no 1 undecided",
     ]
+    _ = press(app, "u")  // There's nothing to undo.
     quit(app)
     expect read_file("rulings.txt") is none
     expect run_command("{operands} --results").exit_code == 1
+  })
+}
+
+test "a, r and u change a ruling, and a restart shows the same" with scenarios {
+  with_sample(() => {
+    app = open()
+    expect press(app, "ha{end}r").has("17A NIX, 19A GEL, 15D EXL no 1 rejected")
+    expect results().has("Farid Aziz,1,0,1,no")
+    _ = press(app, "a")
+    expect results().has("Farid Aziz,0,0,2,yes")
+
+    shown = press(app, "{home}u")
+    expect shown.has("19A GEL, 15D ELL yes 6 undecided")
+    expect shown.has("17A NIX, 19A GEL, 15D EXL no 1 accepted")
+    expect results().has("Farid Aziz,0,0,2,yes") and results().has("Ben Ortiz,1,0,0,no")
+    quit(app)
+
+    restarted = open()
+    expect press(restarted, "h") == shown
+    quit(restarted)
+  })
+}
+
+// Accepts the alternative whose row begins with this, on the hearings page.
+fn accept(app: HostProcess, row_start: Str) {
+  rows = press(app, home)[3..]
+  row = rows.find_where(line => line.starts_with(row_start)) else panic("there's no {row_start}")
+  expect press(app, "{down.repeat(row)}a")[3 + row].ends_with("accepted")
+}
+
+test "two alternatives in one entry aren't both forgiven until they're accepted together"
+    with scenarios {
+  with_sample(() => {
+    write_grid("grids/13 Ned", solution.replace("TAP#", "GAR#"))
+    write_grid("grids/129 Orr, Max", solution.replace("TAP#", "TAR#"))
+    app = open()
+    _ = press(app, "h")
+    accept(app, "1A GAP, 1D GEL yes 2")
+    accept(app, "1A TAR, 3D RATTERN no 2")
+    expect results()[1..3] == ["13 Ned,1,0,1,no", `"129 Orr, Max",0,0,1,yes`]
+
+    accept(app, "1A GAR, 1D GEL, 3D RATTERN no 1")
+    expect results()[1] == "13 Ned,0,0,2,yes"
+    quit(app)
+  })
+}
+
+test "a ruling outlasts changes to the grids, the word list and the clues" with scenarios {
+  with_sample(() => {
+    rule("{down}a")
+    write_grid("grids/Edith Marsh", solution.replace("GEM", "GEL"))
+    for (path, was, now) in [("words.txt", "gap\n", ""), ("round/clues.txt", "Shade", "Tint")] {
+      write_file(path, (read_file(path) else panic("it's in the sample")).replace(was, now))
+    }
+
+    app = open()
+    expect press(app, "h")[7] == "1A GAP, 1D GEL no 0 accepted"
+    expect results().has("Edith Marsh,1,0,0,no")
+
+    // Its row stays, so that a slip can be mended, and it's in force for a grid that comes later.
+    expect press(app, "{end}u")[7] == "1A GAP, 1D GEL no 0 undecided"
+    _ = press(app, "a{home}r")
+    quit(app)
+    write_grid("grids/Zoe", solution.replace("TAP#", "GAP#"))
+    expect results().last() == "Zoe,0,0,1,yes"
+  })
+}
+
+test "no ruling is made unless a rulings file is named" with scenarios {
+  with_sample(() => {
+    app = open("round words.txt")
+    shown = press(app, "h{each("a", "r")}")
+    expect shown.has("To make a ruling, a rulings file has to be named after the word list.")
+    expect shown.has("19A GEL, 15D ELL yes 6 undecided")
+    expect not press(app, down).any(line => line.contains("has to be named"))
+    quit(app)
+  })
+}
+
+test "a ruling that can't be saved isn't made, and the earlier one is kept" with scenarios {
+  with_sample(() => {
+    app = open()
+    _ = press(app, "ha")
+    scenarios.set_disk_fault(:full)
+    shown = press(app, "{down}a")
+    expect shown.join(" ")
+      .contains("can't be saved, so it wasn't made. rulings.txt: the disk is full")
+    expect shown[3..5] == ["19A GEL, 15D ELL yes 6 accepted", "1A GAP, 1D GEL yes 1 undecided"]
+
+    scenarios.set_disk_fault(:ok)
+    expect run_command("{operands} --results").stdout == results_with_gel
+    retried = press(app, "a")
+    expect retried.has("1A GAP, 1D GEL yes 1 accepted") and not retried.join(" ").contains("can't")
+    quit(app)
+  })
+}
+
+test "judges who share a rulings file keep each other's rulings" with scenarios {
+  with_sample(() => {
+    (first, second) = (open(), open())
+    first.type_text("ha")
+    second.type_text("h{down}a")
+    wait(1s)
+    expect results().has("Edith Marsh,0,0,2,yes")
+    for app in [first, second] { quit(app) }
+  })
+}
+
+test "a kill, a power cut or a bad disk loses no ruling that was shown" with scenarios {
+  with_sample(() => {
+    rule("a")
+    app = open()
+    _ = press(app, "h{down}")
+    shown = simulate(() => press(app, "a"))
+    scenarios.power_loss()
+
+    expect results().has("Ben Ortiz,0,0,1,yes")
+    if shown.has("1A GAP, 1D GEL yes 1 accepted") { expect results().has("Edith Marsh,0,0,2,yes") }
   })
 }

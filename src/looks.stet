@@ -12,6 +12,7 @@ pub const heading = Style { bold: true }
 pub const muted = Style { dim: true }
 pub const wrong = Style { color: :red }
 pub const blank = Style { color: :yellow }
+pub const warning = Style { color: :red, bold: true }
 pub const forgiven = Style { color: :green }
 pub const defensible = Style { color: :green, bold: true }
 

@@ -14,10 +14,11 @@ import ./looks
 import ./results
 import ./round { Round }
 import ./rulings { Rulings }
+import ./rulings_file
 import ./view
 
-// **Browsing never changes a file.**
-claim never uses files except [files.read]
+// **Only making or undoing a ruling changes a file.**
+claim never uses files except [files.read, rulings_file.record]
 
 // Browses the wrong answers in a round of a crossword tournament.
 data Options {
@@ -36,11 +37,11 @@ const time_to_stop = 5s
 const screen_options = ui.Options { theme: looks.theme, uses_alt: false }
 
 // Takes over the terminal, runs the view until it ends, and then puts the terminal back.
-fn run_on_screen(round_name: Str, round: Round, made: Rulings) -> ui.Ending {
+fn run_on_screen(round_name: Str, round: Round, rulings_path: Path?, made: Rulings) -> ui.Ending {
   var state = App { rulings: made }
   (ending, received) = terminal.full_screen(time_to_stop, screen => with ScreenIo = screen.io() {
     ui.run(edit state, screen_options, (edit draft, edit provider) => with ui.View = edit provider {
-      view.show(round_name, round, edit draft)
+      view.show(round_name, round, rulings_path, edit draft)
     })
   })
 
@@ -80,7 +81,7 @@ pub fn main() -> u8 {
 
   if options.results { return print_results(round, made) }
 
-  ending = run_on_screen(options.round.text(), round, made) catch e {
+  ending = run_on_screen(options.round.text(), round, options.rulings?.path(), made) catch e {
     return io.report(1, "wrong_squares: can't use the terminal: {e}")
   }
 

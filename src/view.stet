@@ -11,14 +11,14 @@ import ./keys
 import ./looks
 import ./round { Round }
 
-pub fn show(round_name: Str, round: Round, edit state: App) {
+pub fn show(round_name: Str, round: Round, rulings_path: Path?, edit state: App) {
   ui.label(trail(round_name, round, state, state.page), style: looks.heading)
   match state.page {
     :entries => entries_page.show(round, edit state)
     :answers => answers_page.show(round, edit state)
     :crossings => crossings_page.show(round, edit state)
     :grid => grid_page.show(round, edit state)
-    :hearings => hearings_page.show(round, edit state)
+    :hearings => hearings_page.show(round, rulings_path, edit state)
   }
 
   if state.page is not :entries and keys.is_back_pressed() { state.go_back() }

@@ -16,7 +16,7 @@ const backspace = "\x7f"
 
 fn render(round: Round, edit session: ui.Session, edit state: App) -> Frame {
   session.render((edit provider) => with ui.View = edit provider {
-    show("final", round, edit state)
+    show("final", round, none, edit state)
   })
 }
 
@@ -540,7 +540,7 @@ test "h lists the alternatives, and counts a grid that has one inside a larger o
     "1A COT, 2D ORE no 1 undecided",
     "1A CAP, 5A BEX, 3D PEX no 1 undecided",
     "1A CAP, 3D PEN",
-    "escape back q quit",
+    "a accept r reject u undo escape back q quit",
   ]
 }
 
