@@ -1,14 +1,16 @@
 // Where the judge is in a round, and the rulings so far. The round itself never changes, and is
 // kept outside this state, which is copied for every key.
+import ./alternative { Alternative }
 import ./contestant { Contestant }
 import ./hearings { Hearing }
 import ./listing { Listing }
 import ./puzzle { EntryId }
+import ./roster { Roster, Standing }
 import ./round { Answer, Round }
 import ./rulings { Rulings }
 
-// `Page.opener` says which page each is opened from.
-pub type Page = entries | answers | crossings | grid | hearings
+// `App.opener_of` says which page each is opened from.
+pub type Page = entries | answers | crossings | grid | hearings | roster
 
 pub data App {
   page: Page = :entries,
@@ -29,6 +31,11 @@ pub data App {
   hearing_row: Size = 0,
   // Why the last ruling wasn't made.
   notice: Text? = none,
+  // This is worked out when its page is opened too. No ruling can be made until that's left.
+  roster: Frozen<Roster> = Frozen.of(Roster {}),
+  name_query: Text = "",
+  // An index into `roster_rows`.
+  roster_row: Size = 0,
 }
 
 // Starts on the commonest answer that has a wrong letter, since that's what a judge is looking for.
@@ -69,12 +76,24 @@ pub fn App.open_hearings(edit self, round: Round) {
   @notice = none
 }
 
-pub fn App.go_back(edit self) { @page = @page.opener() }
+pub fn App.open_roster(edit self, round: Round, alternative: Alternative?) {
+  @page = :roster
+  @roster = Frozen.of(Roster.of(round, @rulings, alternative))
+  @name_query = ""
+  @roster_row = 0
+}
 
-pub fn Page.opener(self) -> Page {
-  match self {
+pub fn App.roster_rows(self, round: Round) -> List<Standing> {
+  @roster.matching(round, @name_query)
+}
+
+pub fn App.go_back(edit self) { @page = @opener_of(@page) }
+
+pub fn App.opener_of(self, page: Page) -> Page {
+  match page {
     :entries | :answers | :hearings => :entries
     :crossings => :answers
     :grid => :crossings
+    :roster => if @roster.alternative is none { :entries } else { :hearings }
   }
 }

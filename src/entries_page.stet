@@ -14,7 +14,13 @@ pub fn show(round: Round, edit state: App) {
   ui.label("{grids_text(round.contestants.size)}, {perfect} perfect. In all: {totals}.")
 
   listing_before = state.listing
-  if state.is_typing_query { query_input(edit state) } else { listing_controls(edit state) }
+  if state.is_typing_query {
+    placeholder = "words of a clue or a solution, 17A, across or down"
+    state.is_typing_query = keys.query_input(edit state.listing.query, placeholder)
+  } else {
+    listing_controls(edit state)
+  }
+
   if state.listing != listing_before { state.entry_row = 0 }
 
   entry_list(round, edit state)
@@ -37,23 +43,14 @@ fn entry_list(round: Round, edit state: App) {
 
 // These have a row of their own, since the line of help has no room for them on a narrow screen.
 fn judging_keys(round: Round, edit state: App) {
-  ui.styled_text([Run { text: "h " }, Run { text: "hearings", style: looks.muted }])
+  ui.styled_text([
+    Run { text: "h " },
+    Run { text: "hearings", style: looks.muted },
+    Run { text: "  c " },
+    Run { text: "contestants", style: looks.muted },
+  ])
   if ui.is_pressed(:char('h')) { state.open_hearings(round) }
-}
-
-fn query_input(edit state: App) {
-  ui.row(gap: 1, () => {
-    ui.label("Filter:")
-    placeholder = "words of a clue or a solution, 17A, across or down"
-    if ui.text_input("query", edit state.listing.query, placeholder: placeholder) {
-      state.is_typing_query = false
-    }
-  })
-
-  ui.autofocus("query")
-  if ui.is_pressed(:escape, help: "clear") {
-    (state.listing.query, state.is_typing_query) = ("", false)
-  }
+  if ui.is_pressed(:char('c')) { state.open_roster(round, none) }
 }
 
 fn listing_controls(edit state: App) {

@@ -3,6 +3,7 @@ import extra/term_ui as ui
 import ./alternative { Alternative }
 import ./app { App }
 import ./hearings { Hearing }
+import ./keys
 import ./looks { number_column, word_column }
 import ./round { Round }
 import ./rulings { Ruling, Rulings }
@@ -31,6 +32,7 @@ pub fn show(round: Round, rulings_path: Path?, edit state: App) {
 
   ui.autofocus("hearings")
   if pressed_ruling() is some(ruling) { rule(round, rulings_path, selected, ruling, edit state) }
+  if keys.is_open_pressed("grids") { state.open_roster(round, selected) }
 }
 
 fn pressed_ruling() -> Ruling? {

@@ -7,6 +7,7 @@ import ./main
 const sample_files = embed "../sample/"
 const operands = "round words.txt rulings.txt"
 const down = "\x1b[B"
+const left = "\x1b[D"
 const home = "\x1b[H"
 const end = "\x1b[F"
 const solution = "TAP#SOY ERA#HUE LETTERS ##TAB## OPERATE AIR#NIL TEN#GEM"
@@ -44,6 +45,13 @@ fn press(app: HostProcess, keys: Str) -> List<Text> {
   app.type_text(keys)
   wait(1s)
   fixture.lines_of(frame_of(app))
+}
+
+// Goes to the first page, and returns the totals that c shows.
+fn totals(app: HostProcess) -> Text {
+  line = press(app, "{left.repeat(3)}c")[1]
+  _ = press(app, left)
+  line
 }
 
 fn quit(app: HostProcess) {
@@ -117,6 +125,7 @@ test "another solution's rulings file is refused and left alone, and so is a wor
 test "the sample has five alternatives, and browsing them makes no file" with scenarios {
   with_sample(() => {
     app = open()
+    expect totals(app) == "In all: 12 wrong, 9 blank, 0 forgiven, 3 perfect."
     expect press(app, "h")[1..8] == [
       "Hearings: 5 alternatives",
       "Words Listed Grids Ruling",
@@ -140,15 +149,18 @@ test "a, r and u change a ruling, and a restart shows the same" with scenarios {
     expect results().has("Farid Aziz,1,0,1,no")
     _ = press(app, "a")
     expect results().has("Farid Aziz,0,0,2,yes")
+    expect totals(app) == "In all: 5 wrong, 9 blank, 7 forgiven, 7 perfect."
 
-    shown = press(app, "{home}u")
+    shown = press(app, "hu")
     expect shown.has("19A GEL, 15D ELL yes 6 undecided")
     expect shown.has("17A NIX, 19A GEL, 15D EXL no 1 accepted")
     expect results().has("Farid Aziz,0,0,2,yes") and results().has("Ben Ortiz,1,0,0,no")
+    expect totals(app) == "In all: 10 wrong, 9 blank, 2 forgiven, 4 perfect."
     quit(app)
 
     restarted = open()
     expect press(restarted, "h") == shown
+    expect totals(restarted) == "In all: 10 wrong, 9 blank, 2 forgiven, 4 perfect."
     quit(restarted)
   })
 }
@@ -188,9 +200,10 @@ test "a ruling outlasts changes to the grids, the word list and the clues" with 
     app = open()
     expect press(app, "h")[7] == "1A GAP, 1D GEL no 0 accepted"
     expect results().has("Edith Marsh,1,0,0,no")
+    expect press(app, "{end}\r").has("No grid has it.")
 
     // Its row stays, so that a slip can be mended, and it's in force for a grid that comes later.
-    expect press(app, "{end}u")[7] == "1A GAP, 1D GEL no 0 undecided"
+    expect press(app, "{left}u")[7] == "1A GAP, 1D GEL no 0 undecided"
     _ = press(app, "a{home}r")
     quit(app)
     write_grid("grids/Zoe", solution.replace("TAP#", "GAP#"))
@@ -248,5 +261,18 @@ test "a kill, a power cut or a bad disk loses no ruling that was shown" with sce
 
     expect results().has("Ben Ortiz,0,0,1,yes")
     if shown.has("1A GAP, 1D GEL yes 1 accepted") { expect results().has("Edith Marsh,0,0,2,yes") }
+  })
+}
+
+test "a ruling changes the contestants' figures, and not the first page's" with scenarios {
+  with_sample(() => {
+    app = open()
+    first_page = press(app, "")
+    expect first_page.has("19A GEM It may be set 7 6 1 5")
+
+    _ = press(app, "ha")
+    expect totals(app) == "In all: 6 wrong, 9 blank, 6 forgiven, 6 perfect."
+    expect press(app, "") == first_page
+    quit(app)
   })
 }

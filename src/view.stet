@@ -9,6 +9,7 @@ import ./grid_page
 import ./hearings_page
 import ./keys
 import ./looks
+import ./roster_page
 import ./round { Round }
 
 pub fn show(round_name: Str, round: Round, rulings_path: Path?, edit state: App) {
@@ -19,10 +20,14 @@ pub fn show(round_name: Str, round: Round, rulings_path: Path?, edit state: App)
     :crossings => crossings_page.show(round, edit state)
     :grid => grid_page.show(round, edit state)
     :hearings => hearings_page.show(round, rulings_path, edit state)
+    :roster => roster_page.show(round, edit state)
   }
 
-  if state.page is not :entries and keys.is_back_pressed() { state.go_back() }
-  if not state.is_typing_query and ui.is_pressed(:char('q'), help: "quit") { ui.quit() }
+  if not state.is_typing_query {
+    if state.page is not :entries and keys.is_back_pressed() { state.go_back() }
+    if ui.is_pressed(:char('q'), help: "quit") { ui.quit() }
+  }
+
   ui.key_help()
 }
 
@@ -34,7 +39,8 @@ fn trail(round_name: Str, round: Round, state: App, page: Page) -> Text {
     :crossings => spell(state.opened_answer(round).word)
     :grid => state.opened_contestant(round).name
     :hearings => "Hearings"
+    :roster => state.roster.alternative?.title(round.puzzle) else "Contestants"
   }
 
-  "{trail(round_name, round, state, page.opener())} › {step}"
+  "{trail(round_name, round, state, state.opener_of(page))} › {step}"
 }

@@ -49,7 +49,7 @@ test "the first page lists the most missed entries first" {
     "1D CAB Taxi 1 · 1 ·",
     "1-Across: Tom, for one",
     "Commonest wrong answer: CAP, in 3 grids",
-    "h hearings",
+    "h hearings c contestants",
     "/ filter d defensible s sort enter answers q quit",
   ]
 }
@@ -308,12 +308,12 @@ test "the title says which order the list is in" {
 }
 
 test "q quits from every page, but not while a filter is typed" {
-  typed = each("", "\r", "\r\r", "\r\r\r", "/")
+  typed = each(ways_in)
   round = small_round()
   var state = App {}, session = ui.Session.new((80, 24), looks.theme)
   session.send_keys("{typed}q")
   _ = render(round, edit session, edit state)
-  expect session.has_quit() == (typed != "/")
+  expect session.has_quit() == not typed.ends_with("/")
 }
 
 test "d keeps the list to defensible entries, and s goes round the orders" {
@@ -327,16 +327,19 @@ test "a changed list starts at its top" {
   expect selection_after([down.repeat(5), "/are\r"]).starts_with("2D")
 }
 
+// Keys that reach each page, and each filter.
+const ways_in: List<Str> = ["", "/", "\r", "\r\r", "\r\r\r", "h", "h\r", "c", "c/"]
+
 test "no keys or clicks lead to a page that can't be drawn" (choices: List<u8>) {
   round = small_round()
   var state = App {}, session = ui.Session.new((60, 16), looks.theme)
-  session.send_keys(each("", "/", "\r", "\r\r", "\r\r\r"))
+  session.send_keys(each(ways_in))
   _ = render(round, edit session, edit state)
   for choice in choices.first_items(60) {
     events = session.active_events()
     session.send_event(events[choice % events.size])
     expect render(round, edit session, edit state).text().starts_with("final")
-    expect state.page is :entries or not state.is_typing_query
+    expect state.page is :entries | :roster or not state.is_typing_query
   }
 }
 
@@ -354,19 +357,21 @@ fn wander(round: Round, keys: Str, choices: [u8]) -> (ui.Session, App) {
   (session, state)
 }
 
+fn typed_size(state: App) -> Int { state.listing.query.size + state.name_query.size }
+
 test "after any keys or clicks, q either quits or is typed into the filter" (choices: List<u8>) {
   round = small_round()
-  var (session, state) = wander(round, each("", "/", "\r", "\r\r", "\r\r\r"), choices)
-  (was_typing, size_before) = (state.is_typing_query, state.listing.query.size)
+  var (session, state) = wander(round, each(ways_in), choices)
+  (was_typing, size_before) = (state.is_typing_query, typed_size(state))
   session.send_keys("q")
   _ = render(round, edit session, edit state)
   expect session.has_quit() == not was_typing
-  expect state.listing.query.size == size_before + if was_typing { 1 } else { 0 }
+  expect typed_size(state) == size_before + if was_typing { 1 } else { 0 }
 }
 
 test "in any table, the underlined letters are just the wrong ones" (choices: List<u8>) {
   round = small_round()
-  var (session, state) = wander(round, each("", "/", "\r", "\r\r", "\r\r\r"), choices)
+  var (session, state) = wander(round, each(ways_in), choices)
   for row in render(round, edit session, edit state).runs() {
     border = row.find_where(run => run.text.contains("│")) else continue
     for run in row[border..] {
@@ -540,7 +545,7 @@ test "h lists the alternatives, and counts a grid that has one inside a larger o
     "1A COT, 2D ORE no 1 undecided",
     "1A CAP, 5A BEX, 3D PEX no 1 undecided",
     "1A CAP, 3D PEN",
-    "a accept r reject u undo escape back q quit",
+    "a accept r reject u undo enter grids escape back q quit",
   ]
 }
 
@@ -555,4 +560,51 @@ test "the hearings open even if no entry matches, or if there are none" {
   expect screen_after(["/", "h"]).has("Filter: h")
   expect lines_of(frame_after(round_with(["CAT___BEN"]), (80, 24), ["h", enter, "a"]))
     .has("No entry has a wrong letter.")
+}
+
+test "c lists every contestant, below the round's totals" {
+  expect screen_after(["c"]) == [
+    "final › Contestants",
+    "In all: 6 wrong, 4 blank, 0 forgiven, 2 perfect.",
+    "Contestants, after the rulings: 7 of 7",
+    "Contestant Wrong Blank Forgiven Perfect",
+    "Abe 2 · · no",
+    "Bea 1 · · no",
+    "Cyd 1 · · no",
+    "Dov 1 · · no",
+    "Eli · · · yes",
+    "Fay · · · yes",
+    "Gus 1 4 · no",
+    "/ filter escape back q quit",
+  ]
+}
+
+fn names_after(groups: [Str]) -> Text {
+  rows = table_in(frame_after(small_round(), (80, 24), groups), "Contestants")
+  rows.map(row => "{row.cut(' ').0}").join(" ")
+}
+
+test "the filter finds any part of a name in either case, and leaves the totals alone" {
+  expect names_after(["c/", each("be", "BE")]) == "Abe Bea"
+  expect screen_after(["c/be"])[1] == screen_after(["c"])[1]
+  expect screen_after(["c/", "hq", enter, enter]).has("No name matches.")
+  expect selection_after(["c", end, "/e", enter]).starts_with("Abe")
+}
+
+test "Escape clears a name before it goes back, and no other key goes back while one is typed" {
+  expect names_after([each("c/be", "c/be\r"), escape]) == names_after(["c"])
+  expect screen_after(["c/", left, backspace])[0] == "final › Contestants"
+  expect names_after(["c/be\r", left, "c"]) == names_after(["c"])
+}
+
+test "Enter on an alternative lists those who have it" {
+  expect screen_after(["h", enter])[0] == "final › Hearings › 1A CAP, 3D PEN"
+  expect names_after(["h", enter]) == "Abe Bea Cyd"
+  expect names_after(["h", down, enter]) == "Abe Gus"
+}
+
+test "going back from a new page returns to the row that opened it" {
+  back = each(escape, left, backspace)
+  expect selection_after([down, down, each("h", "c"), down, back]).starts_with("5A BEN")
+  expect selection_after(["h", down, down, enter, back]).starts_with("1A COT")
 }

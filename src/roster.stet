@@ -1,0 +1,43 @@
+// A list of contestants, with their figures after the rulings.
+import unicode
+import ./alternative { Alternative }
+import ./round { Round }
+import ./rulings { Rulings }
+import ./scoring { Score }
+
+// `contestant` is an index into `Round.contestants`.
+pub data Standing { contestant: Size, score: Score }
+
+// It has the contestants who have the alternative, or everyone if there's none.
+pub data Roster { alternative: Alternative? = none, standings: List<Standing> = [] }
+
+pub fn Roster.of(round: Round, rulings: Rulings, alternative: Alternative?) -> Roster {
+  var standings = List<Standing>()
+  for index, contestant in round.contestants {
+    if alternative is some(wanted) and not wanted.is_in(contestant.grid) { continue }
+    score = scoring.score(round.puzzle, rulings, contestant)
+    standings.push(Standing { contestant: index, score })
+  }
+
+  Roster { alternative, standings }
+}
+
+pub fn Roster.total(self) -> Score {
+  Score {
+    wrong: @standings.sum(standing => standing.score.wrong),
+    blank: @standings.sum(standing => standing.score.blank),
+    forgiven: @standings.sum(standing => standing.score.forgiven),
+  }
+}
+
+pub fn Roster.perfect_count(self) -> Size {
+  @standings.count(standing => standing.score.is_perfect())
+}
+
+// Returns those with the query in any part of their name, in either case.
+pub fn Roster.matching(self, round: Round, query: Str) -> List<Standing> {
+  wanted = unicode.name_key(query)
+  @standings.filter(
+    standing => unicode.name_key(round.contestants[standing.contestant].name).contains(wanted)
+  )
+}

@@ -1,0 +1,74 @@
+// All the contestants, or those who have one alternative, with their figures after the rulings.
+import extra/term_ui as ui
+import ./app { App }
+import ./keys
+import ./looks { count_cell, number_column, word_column }
+import ./roster { Roster, Standing }
+import ./round { Round }
+
+pub fn show(round: Round, edit state: App) {
+  ui.text(totals_text(state.roster))
+
+  query_before = state.name_query
+  if state.is_typing_query {
+    state.is_typing_query = keys.query_input(edit state.name_query, "any part of a name")
+  } else {
+    filter_controls(edit state)
+  }
+
+  if state.name_query != query_before { state.roster_row = 0 }
+
+  rows = state.roster_rows(round)
+  whom = if state.roster.alternative is none { "Contestants" } else { "Contestants who have it" }
+  title = "{whom}, after the rulings: {rows.size} of {state.roster.standings.size}"
+  if rows.is_empty() {
+    reason = if state.roster.standings.is_empty() { "No grid has it." } else { "No name matches." }
+    return ui.panel(title, height: :fill, () => ui.label(reason))
+  }
+
+  ui.panel(title, () => standing_table(round, rows, state.is_typing_query, edit state.roster_row))
+}
+
+fn totals_text(listed: Roster) -> Text {
+  total = listed.total()
+  "In all: {total.wrong.with_commas()} wrong, {total.blank.with_commas()} blank, "
+    + "{total.forgiven.with_commas()} forgiven, {listed.perfect_count().with_commas()} perfect."
+}
+
+fn filter_controls(edit state: App) {
+  if ui.is_pressed(:char('/'), help: "filter") { state.is_typing_query = true }
+  if state.name_query.is_blank() { return }
+
+  ui.label("Filter: {state.name_query}")
+  if ui.is_pressed(:escape, help: "show all") { state.name_query = "" }
+}
+
+// While a filter is typed, the table leaves it the focus, or Enter couldn't reach it.
+fn standing_table(round: Round, rows: [Standing], is_typing_query: Bool, edit selected: Size) {
+  columns = [
+    ui.TableColumn { title: "Contestant" },
+    number_column("Wrong"),
+    number_column("Blank"),
+    number_column("Forgiven"),
+    word_column("Perfect"),
+  ]
+  selected = ui.table_list(
+    "contestants",
+    columns,
+    rows.size,
+    selected,
+    takes_focus: not is_typing_query,
+    (row, column) => standing_cell(round, rows[row], column),
+  )
+}
+
+fn standing_cell(round: Round, standing: Standing, column: Size) {
+  match column {
+    0 => ui.label(round.contestants[standing.contestant].name)
+    1 => count_cell(standing.score.wrong, looks.wrong)
+    2 => count_cell(standing.score.blank, looks.blank)
+    3 => count_cell(standing.score.forgiven, looks.forgiven)
+    4 if standing.score.is_perfect() => ui.label("yes", style: looks.heading)
+    else => ui.label("no", style: looks.muted)
+  }
+}
