@@ -10,7 +10,7 @@ import ./round { Answer, Round }
 import ./rulings { Rulings }
 
 // `App.opener_of` says which page each is opened from.
-pub type Page = entries | answers | crossings | grid | hearings | roster
+pub type Page = entries | answers | crossings | grid | hearings | roster | roster_grid
 
 pub data App {
   page: Page = :entries,
@@ -23,7 +23,7 @@ pub data App {
   crossing_row: Size = 0,
   // An index into that answer's attempts.
   attempt: Size = 0,
-  // The entry that's picked out in that attempt's grid.
+  // The entry that's picked out in the open grid.
   picked_entry: EntryId = 0,
   rulings: Rulings = Rulings.new(),
   // These are worked out when their page is opened, so that no row moves while a judge is ruling.
@@ -57,6 +57,40 @@ pub fn App.open_grid(edit self, attempt: Size) {
   @picked_entry = @entry
 }
 
+pub fn App.open_roster_grid(edit self, round: Round, row: Size) {
+  @page = :roster_grid
+  @roster_row = row
+  @picked_entry = if @roster.alternative is some(heard) {
+    heard.entries(round.puzzle)[0]
+  } else {
+    @grid_entries(round)[0]
+  }
+}
+
+// Returns the open grid's row in the list that it came from, and how many rows that has.
+pub fn App.grid_place(self, round: Round) -> (Size, Size) {
+  if @page is :roster_grid { return (@roster_row, @roster_rows(round).size) }
+  (@attempt, @opened_answer(round).attempts.size)
+}
+
+// Opens another row of the list that the open grid came from.
+pub fn App.step_to(edit self, round: Round, row: Size) {
+  if @page is :roster_grid { @open_roster_grid(round, row) } else { @open_grid(row) }
+}
+
+// Returns the entries that the open grid missed, and any entry that led to it, even if that's
+// right. If there are none it returns them all, since picking an entry is how a large grid is
+// scrolled.
+pub fn App.grid_entries(self, round: Round) -> List<EntryId> {
+  grid = @opened_contestant(round).grid
+  ids = round.puzzle.entry_ids().filter(id => {
+    (@page is :grid and id == @entry)
+      or round.puzzle.entries[id].word_in(grid) != round.puzzle.solution_to(id)
+  })
+
+  if ids.is_empty() { round.puzzle.entry_ids() } else { ids }
+}
+
 pub fn App.opened_answer(self, round: Round) -> read Answer {
   from round
 
@@ -65,6 +99,10 @@ pub fn App.opened_answer(self, round: Round) -> read Answer {
 
 pub fn App.opened_contestant(self, round: Round) -> read Contestant {
   from round
+
+  if @page is :roster_grid {
+    return round.contestants[@roster_rows(round)[@roster_row].contestant]
+  }
 
   round.contestants[@opened_answer(round).attempts[@attempt].contestant]
 }
@@ -95,5 +133,6 @@ pub fn App.opener_of(self, page: Page) -> Page {
     :crossings => :answers
     :grid => :crossings
     :roster => if @roster.alternative is none { :entries } else { :hearings }
+    :roster_grid => :roster
   }
 }

@@ -17,9 +17,9 @@ const detail_rows = 6
 
 pub fn show(round: Round, edit state: App) {
   contestant = state.opened_contestant(round)
-  count = state.opened_answer(round).attempts.size
+  (place, count) = state.grid_place(round)
   errors = looks.errors_text(contestant.errors)
-  ui.label("{contestant.name}: {errors}. Grid {state.attempt + 1} of {count}.")
+  ui.label("{contestant.name}: {errors}. Grid {place + 1} of {count}.")
 
   ui.with_size((columns, _) => ui.row(height: :fill, gap: 1, () => {
     width = min(board.width_of(contestant.grid), max(columns - min_list_width, columns / 2))
@@ -29,27 +29,22 @@ pub fn show(round: Round, edit state: App) {
     })
 
     ui.column(width: :fill, () => {
-      entry_table(round, contestant.grid, state.entry, edit state.picked_entry)
+      entry_table(round, contestant.grid, state.grid_entries(round), edit state.picked_entry)
       details(round, contestant.grid, state.picked_entry)
     })
   }))
 
   ui.autofocus("missed")
-  if state.attempt + 1 < count and ui.is_pressed(:char('n'), help: "next grid") {
-    state.open_grid(state.attempt + 1)
+  if place + 1 < count and ui.is_pressed(:char('n'), help: "next grid") {
+    state.step_to(round, place + 1)
   }
 
-  if state.attempt > 0 and ui.is_pressed(:char('p'), help: "previous grid") {
-    state.open_grid(state.attempt - 1)
+  if place > 0 and ui.is_pressed(:char('p'), help: "previous grid") {
+    state.step_to(round, place - 1)
   }
 }
 
-// The entry that led here is listed even if it's right.
-fn entry_table(round: Round, grid: Grid, opened: EntryId, edit picked: EntryId) {
-  ids = round.puzzle.entry_ids().filter(id => {
-    id == opened or round.puzzle.entries[id].word_in(grid) != round.puzzle.solution_to(id)
-  })
-
+fn entry_table(round: Round, grid: Grid, ids: [EntryId], edit picked: EntryId) {
   picked_row = ids.find(picked) else panic("only a listed entry is ever picked")
 
   ui.panel("Entries", () => {

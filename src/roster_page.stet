@@ -27,6 +27,9 @@ pub fn show(round: Round, edit state: App) {
   }
 
   ui.panel(title, () => standing_table(round, rows, state.is_typing_query, edit state.roster_row))
+  if not state.is_typing_query and keys.is_open_pressed("grid") {
+    state.open_roster_grid(round, state.roster_row)
+  }
 }
 
 fn totals_text(listed: Roster) -> Text {

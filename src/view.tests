@@ -328,7 +328,7 @@ test "a changed list starts at its top" {
 }
 
 // Keys that reach each page, and each filter.
-const ways_in: List<Str> = ["", "/", "\r", "\r\r", "\r\r\r", "h", "h\r", "c", "c/"]
+const ways_in: List<Str> = ["", "/", "\r", "\r\r", "\r\r\r", "h", "h\r", "h\r\r", "c", "c/", "c\r"]
 
 test "no keys or clicks lead to a page that can't be drawn" (choices: List<u8>) {
   round = small_round()
@@ -575,7 +575,7 @@ test "c lists every contestant, below the round's totals" {
     "Eli · · · yes",
     "Fay · · · yes",
     "Gus 1 4 · no",
-    "/ filter escape back q quit",
+    "/ filter enter grid escape back q quit",
   ]
 }
 
@@ -607,4 +607,40 @@ test "going back from a new page returns to the row that opened it" {
   back = each(escape, left, backspace)
   expect selection_after([down, down, each("h", "c"), down, back]).starts_with("5A BEN")
   expect selection_after(["h", down, down, enter, back]).starts_with("1A COT")
+}
+
+test "Enter on a contestant opens their grid, on the first entry that they missed" {
+  expect screen_after(["c", end, enter])[..9] == [
+    "final › Contestants › Gus",
+    "Gus: 1 wrong square, 4 blank squares. Grid 7 of 7.",
+    "C A T Entries",
+    "A _ _ Entry Written Verdict",
+    "_ _ X 4A A__ unfinished",
+    "5A __X 5A __X is unfinished",
+    "1D CA_ unfinished",
+    "2D A__ unfinished",
+    "3D T_X 3D T_X is unfinished",
+  ]
+  expect selection_after(["c", end, enter]).contains("4A A__")
+}
+
+test "a grid that has an alternative opens on that" {
+  expect screen_after(["h", down, enter, enter]).has("5-Across: Big London bell")
+}
+
+test "a perfect contestant's grid lists all the entries" {
+  frame = frame_after(small_round(), (80, 24), ["c/eli\r", enter])
+  expect table_in(frame, "Entries").map(row => row[..2]) == ["1A", "4A", "5A", "1D", "2D", "3D"]
+}
+
+test "n and p step through the list of contestants that a grid came from, and stop at the ends" {
+  (list, typed, name) = each(
+    ("c", "nnn", "Dov"),
+    ("c", "npp", "Abe"),
+    ("c/y\r", "nnn", "Fay"),
+    ("h{down}\r", "nn", "Gus"),
+    ("h{down}\r", "np", "Abe"),
+  )
+  expect screen_after([list, enter, typed])[0].ends_with("› {name}")
+  expect selection_after([list, enter, typed, escape]).starts_with(name)
 }
