@@ -11,7 +11,7 @@ const square_width = 2
 pub fn width_of(grid: Grid) -> Size { grid.width * square_width }
 
 // A grid that doesn't fit is scrolled to the entry, and the last row says which part is shown.
-pub fn draw(edit frame: Frame, solution: Grid, grid: Grid, entry: Entry) {
+pub fn draw(edit frame: Frame, solution: Grid, grid: Grid, entry: Entry, forgiven: [Size]) {
   is_whole = width_of(grid) <= frame.columns and grid.height() <= frame.rows
   free_rows = if is_whole { frame.rows } else { max(frame.rows - 1, 0) }
   middle = entry.positions[entry.positions.size / 2]
@@ -23,7 +23,8 @@ pub fn draw(edit frame: Frame, solution: Grid, grid: Grid, entry: Entry) {
       position = row * grid.width + column
       square = grid.squares[position]
       text = if square is :black { "██" } else { "{square.symbol()}" }
-      style = style_of(solution.squares[position], square, entry.positions.has(position))
+      is_picked = entry.positions.has(position)
+      style = style_of(solution.squares[position], square, is_picked, forgiven.has(position))
       frame.put((column - left) * square_width, row - top, "  ", style)
       frame.put((column - left) * square_width, row - top, text, style)
     }
@@ -42,10 +43,11 @@ fn window(middle: Size, total: Size, room: Size) -> (Size, Size) {
 }
 
 // No two kinds of square differ only by their color.
-fn style_of(expected: Square, given: Square, is_picked: Bool) -> Style {
+fn style_of(expected: Square, given: Square, is_picked: Bool, is_forgiven: Bool) -> Style {
   if given is :black { return looks.muted }
 
   match mark(expected, given) {
+    :wrong if is_forgiven => Style { ..looks.forgiven, reverse: true, underline: is_picked }
     :wrong => Style { ..looks.wrong, reverse: true, bold: true, underline: is_picked }
     :blank => Style { ..looks.blank, reverse: true, underline: is_picked }
     :right if is_picked => Style { color: :cyan, bold: true, underline: true }

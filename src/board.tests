@@ -1,9 +1,9 @@
 import ./puzzle { Puzzle }
 
-fn drawn(solution: Str, written: Str, id: Size, size: (Int, Int)) -> Frame {
+fn drawn(solution: Str, written: Str, id: Size, size: (Int, Int), forgiven: [Size] = []) -> Frame {
   puzzle = Puzzle.new(Grid.parse(solution))
   var frame = Frame.new(size)
-  draw(edit frame, puzzle.solution, Grid.parse(written), puzzle.entries[id])
+  draw(edit frame, puzzle.solution, Grid.parse(written), puzzle.entries[id], forgiven)
   frame
 }
 
@@ -28,6 +28,14 @@ test "with no colors, a wrong letter is bold and a blank in the entry is underli
   frame = drawn("CAT\nO#O\nWET", "C.T\nO#.\nWXT", 0, (6, 3))
   expect letters_where(frame, style => style.reverse and style.bold) == "X"
   expect letters_where(frame, style => style.underline) == "C_T"
+}
+
+test "a forgiven letter is green, and with no colors it's still unlike a wrong or a right one" {
+  frame = drawn("CAT\nO#O\nWET", "CAP\nO#O\nWXT", 0, (6, 3), forgiven: [2])
+  expect letters_where(frame, style => style.color == :green) == "P"
+  expect letters_where(frame, style => style.color == :red) == "X"
+  expect letters_where(frame, style => style.reverse and not style.bold) == "P"
+  expect letters_where(frame, style => style.underline) == "CAP"
 }
 
 test "a grid that's one square too large says that it's cut" {

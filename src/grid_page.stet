@@ -7,6 +7,7 @@ import ./grid { Grid, spell }
 import ./looks
 import ./puzzle { EntryId }
 import ./round { Round }
+import ./scoring
 import ./verdict { judge }
 
 // The grid is scrolled before the list beside it is made narrower than this.
@@ -20,15 +21,20 @@ pub fn show(round: Round, edit state: App) {
   (place, count) = state.grid_place(round)
   errors = looks.errors_text(contestant.errors)
   ui.label("{contestant.name}: {errors}. Grid {place + 1} of {count}.")
+  forgiven = scoring.forgiven_squares(round.puzzle, state.rulings, contestant.grid)
 
   ui.with_size((columns, _) => ui.row(height: :fill, gap: 1, () => {
     width = min(board.width_of(contestant.grid), max(columns - min_list_width, columns / 2))
     ui.canvas(width: :fixed(width), (edit frame) => {
       entry = round.puzzle.entries[state.picked_entry]
-      board.draw(edit frame, round.puzzle.solution, contestant.grid, entry)
+      board.draw(edit frame, round.puzzle.solution, contestant.grid, entry, forgiven)
     })
 
     ui.column(width: :fill, () => {
+      if not forgiven.is_empty() {
+        ui.label("{forgiven.size.with_noun("square", "squares")} forgiven", style: looks.forgiven)
+      }
+
       entry_table(round, contestant.grid, state.grid_entries(round), edit state.picked_entry)
       details(round, contestant.grid, state.picked_entry)
     })

@@ -54,6 +54,17 @@ fn totals(app: HostProcess) -> Text {
   line
 }
 
+// Returns the letters of the drawn grid that are on this color. The table beside it is left out,
+// since its selected row is reversed too.
+fn letters_on(app: HostProcess, color: tui.Color) -> Text {
+  runs = frame_of(app).runs().flat_map(row => {
+    copy row[..row.find_where(run => run.text.contains("│")) else row.size]
+  })
+
+  marked = runs.filter(run => run.style.reverse and run.style.color == color)
+  marked.map(run => run.text).join("").replace(" ", "")
+}
+
 fn quit(app: HostProcess) {
   app.type_text("q")
   expect app.wait_for_exit(1s) == 0
@@ -182,7 +193,10 @@ test "two alternatives in one entry aren't both forgiven until they're accepted 
     accept(app, "1A GAP, 1D GEL yes 2")
     accept(app, "1A TAR, 3D RATTERN no 2")
     expect results()[1..3] == ["13 Ned,1,0,1,no", `"129 Orr, Max",0,0,1,yes`]
+    expect press(app, "{left}c\r")[0].ends_with("13 Ned")
+    expect letters_on(app, :green) == "G" and letters_on(app, :red) == "R"
 
+    _ = press(app, "{left}{left}h")
     accept(app, "1A GAR, 1D GEL, 3D RATTERN no 1")
     expect results()[1] == "13 Ned,0,0,2,yes"
     quit(app)
@@ -273,6 +287,45 @@ test "a ruling changes the contestants' figures, and not the first page's" with 
     _ = press(app, "ha")
     expect totals(app) == "In all: 6 wrong, 9 blank, 6 forgiven, 6 perfect."
     expect press(app, "") == first_page
+    quit(app)
+  })
+}
+
+test "an alternative leads to its grids, and a name to a perfect one" with scenarios {
+  with_sample(() => {
+    app = open()
+    expect press(app, "ha\r")[4..11] == [
+      "Ben Ortiz · · 1 yes",
+      "Carmen Liu · · 1 yes",
+      "Edith Marsh 1 · 1 no",
+      "Farid Aziz 1 · 1 no",
+      "Ines Duarte · · 1 yes",
+      "Jon Achebe · 4 1 no",
+      "/ filter enter grid escape back q quit",
+    ]
+    expect press(app, "{down.repeat(3)}\r")[0].ends_with("Farid Aziz")
+    expect letters_on(app, :green) == "L" and letters_on(app, :red) == "X"
+    expect press(app, "n")[0].ends_with("Ines Duarte")
+
+    expect press(app, "{left.repeat(3)}c/SATO\r")[3..6] == [
+      "Contestants, after the rulings: 1 of 12",
+      "Contestant Wrong Blank Forgiven Perfect",
+      "Kim Sato · · · yes",
+    ]
+    expect press(app, "\r")[1] == "Kim Sato: 0 wrong squares, 0 blank squares. Grid 1 of 1."
+    quit(app)
+  })
+}
+
+test "a grid that's opened from an answer shows what's forgiven, and keeps its figures"
+    with scenarios {
+  with_sample(() => {
+    app = open()
+    shown = press(app, "ha{left}\r\r\r")
+    expect shown[1] == "Ben Ortiz: 1 wrong square, 0 blank squares. Grid 1 of 6."
+    expect shown[2].ends_with("1 square forgiven")
+      and shown.any(line => line.contains("defensible"))
+    expect letters_on(app, :green) == "L" and letters_on(app, :red) == ""
     quit(app)
   })
 }
