@@ -154,3 +154,96 @@ pub fn missed_rows(grid: Str, opened: Clue) -> List<Text> {
     .filter(clue => clue == opened or clue.word(grid) != clue.word(solution))
     .map(clue => "{clue.label} {clue.word(grid)}{flag(grid, clue)}")
 }
+
+// From here on, an alternative is the solution with just its letters changed.
+
+fn changed_squares(grid: Str) -> List<Int> {
+  List.filled_by(grid.size, at => at).filter(at => is_wrong(grid, at))
+}
+
+fn changed_clues(alternative: Str) -> List<Clue> {
+  clues.filter(clue => clue.word(alternative) != clue.word(solution))
+}
+
+fn alternative_at(grid: Str, start: Int) -> Text {
+  var squares: List<Int> = [start]
+  for _ in clues {
+    for clue in clues {
+      if clue.positions.any(at => squares.has(at)) {
+        squares += clue.positions.filter(at => is_wrong(grid, at) and not squares.has(at))
+      }
+    }
+  }
+
+  List.filled_by(9, at => "{Char(if squares.has(at) { grid[at] } else { solution[at] })}").join("")
+}
+
+pub fn has(grid: Str, alternative: Str) -> Bool {
+  changed_squares(alternative).all(at => grid[at] == alternative[at])
+}
+
+// `words` are those in the word list.
+fn is_all_listed(alternative: Str, words: [Text]) -> Bool {
+  changed_clues(alternative).all(clue => words.has(clue.word(alternative)))
+}
+
+pub fn word_list(grids: [Text]) -> List<Text> {
+  grids.flat_map(grid => clues.map(clue => clue.word(grid))).filter(word => is_listed(word))
+}
+
+pub fn alternatives(grids: [Text]) -> List<Text> {
+  Set.of(grids.flat_map(grid => changed_squares(grid).map(at => alternative_at(grid, at))))
+    .keys()
+    .sorted()
+    .sorted_by(each => changed_squares(each).map(at => "{at}").join(""))
+    .sorted_by(each => -grids.count(grid => has(grid, each)))
+    .sorted_by(each => not is_all_listed(each, word_list(grids)))
+}
+
+// `rulings` has a word for each alternative that was ruled on.
+pub fn hearing_rows(grids: [Text], rulings: Map<Text, Text>) -> List<Text> {
+  alternatives(grids).map(each => {
+    words = changed_clues(each).map(clue => "{clue.label} {clue.word(each)}").join(", ")
+    listed = yes_or_no(is_all_listed(each, word_list(grids)))
+    "{words} {listed} {grids.count(grid => has(grid, each))} {rulings.get(each) else "undecided"}"
+  })
+}
+
+fn yes_or_no(is_so: Bool) -> Str {
+  if is_so { "yes" } else { "no" }
+}
+
+pub fn forgiven(grid: Str, rulings: Map<Text, Text>) -> List<Int> {
+  var left = rulings.keys().filter(each => rulings[each] == "accepted" and has(grid, each))
+  var squares = List<Int>()
+  while left.min_by(each => (-wrong_squares(each), changed_squares(each))) is some(found) {
+    first = copy found
+    squares += changed_squares(first)
+    left.retain(each => not changed_clues(each).any(clue => changed_clues(first).has(clue)))
+  }
+
+  squares.sorted()
+}
+
+// The squares that are wrong, blank and forgiven, and then 1 for a perfect grid or else 0.
+fn figures(grid: Str, rulings: Map<Text, Text>) -> List<Int> {
+  pardoned = forgiven(grid, rulings)
+  wrong = changed_squares(grid).count(at => not pardoned.has(at))
+  [wrong, grid.count("_"), pardoned.size, if wrong == 0 and not grid.has('_') { 1 } else { 0 }]
+}
+
+pub fn ruled_totals_line(grids: [Text], rulings: Map<Text, Text>) -> Text {
+  sums = List.filled_by(4, column => grids.sum(grid => figures(grid, rulings)[column]))
+  "In all: {sums[0]} wrong, {sums[1]} blank, {sums[2]} forgiven, {sums[3]} perfect."
+}
+
+// The rows of those who have the alternative. Everyone has the solution.
+pub fn contestant_rows(grids: [Text], rulings: Map<Text, Text>, alternative: Str) -> List<Text> {
+  List
+    .filled_by(grids.size, index => index)
+    .filter(index => has(grids[index], alternative))
+    .map(index => {
+      row = figures(grids[index], rulings)
+      "{name_of(index)} {cell(row[0])} {cell(row[1])} {cell(row[2])} {yes_or_no(row[3] == 1)}"
+    })
+}

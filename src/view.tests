@@ -1,7 +1,10 @@
 // A Session runs the view with no terminal.
+import system { FakeDisk }
 import extra/tui { Frame, Style }
 import ./fixture { lines_of, small_round }
 import ./model
+import ./results
+import ./rulings { Ruling }
 import ./word_list { WordList }
 
 const up = "\x1b[A"
@@ -14,9 +17,9 @@ const enter = "\r"
 const escape = "\x1b"
 const backspace = "\x7f"
 
-fn render(round: Round, edit session: ui.Session, edit state: App) -> Frame {
+fn render(round: Round, edit session: ui.Session, edit state: App, file: Path? = none) -> Frame {
   session.render((edit provider) => with ui.View = edit provider {
-    show("final", round, none, edit state)
+    show("final", round, file, edit state)
   })
 }
 
@@ -426,8 +429,7 @@ fn round_with(grids: [Text]) -> Round {
     fixture.solution_text,
     List.filled_by(grids.size, index => (names[index][..], rows[index][..])),
   )
-  written = grids.flat_map(grid => model.clues.map(clue => clue.word(grid)))
-  words = WordList.parse(written.filter(word => model.is_listed(word)).join("\n"))
+  words = WordList.parse(model.word_list(grids).join("\n"))
   Round.new(base.puzzle, base.clues, base.contestants, words)
 }
 
@@ -643,4 +645,94 @@ test "n and p step through the list of contestants that a grid came from, and st
   )
   expect screen_after([list, enter, typed])[0].ends_with("› {name}")
   expect selection_after([list, enter, typed, escape]).starts_with(name)
+}
+
+// Makes each ruling by its key, on the alternative in that row, and then reads the new pages.
+fn check_rulings(grids: [Text], steps: [(u8, Ruling)]) {
+  (round, alternatives) = (round_with(grids), model.alternatives(grids))
+  var keys = "h", made = Map<Text, Text>()
+  for (choice, ruling) in if alternatives.is_empty() { [] } else { steps } {
+    row = choice % alternatives.size
+    keys += "{home}{down.repeat(row)}{ruling.name[..1]}"
+    made[alternatives[row]] = ruling.name
+  }
+
+  var state = App {}, session = ui.Session.new(tall_screen, looks.theme)
+  expect table_in(press(round, edit session, edit state, keys), "Hearings")
+    == model.hearing_rows(grids, made)
+  for row, each in alternatives {
+    holders = press(round, edit session, edit state, "{home}{down.repeat(row)}{enter}")
+    expect table_in(holders, "Contestants") == model.contestant_rows(grids, made, each)
+    _ = press(round, edit session, edit state, left)
+  }
+
+  everyone = press(round, edit session, edit state, "{left}c")
+  rows = model.contestant_rows(grids, made, model.solution)
+  expect lines_of(everyone)[1] == model.ruled_totals_line(grids, made)
+  expect table_in(everyone, "Contestants") == rows
+  expect results.as_csv(round, state.rulings).lines()[1..].join("\n")
+    == rows.join("\n").replace("·", "0").replace(" ", ",")
+
+  for index, grid in grids {
+    drawn = press(round, edit session, edit state, if index == 0 { enter } else { "n" })
+    expect green_squares(drawn) == model.forgiven(grid, made)
+  }
+}
+
+fn press(round: Round, edit session: ui.Session, edit state: App, keys: Str) -> Frame {
+  session.send_keys(keys)
+  render(round, edit session, edit state, "rulings.txt")
+}
+
+// Returns the positions that are green in a drawn grid of the small puzzle.
+fn green_squares(frame: Frame) -> List<Int> {
+  styles = frame.runs()[2..5]
+    .map(row => row.flat_map(run => List.filled(run.text.char_count(), run.style)))
+  List.filled_by(9, at => at).filter(at => styles[at / 3][2 * (at % 3)].color == :green)
+}
+
+type RulingSteps = List<(u8, Ruling)> where it.size <= 12
+
+test "after any rulings, the new pages and the results have a plain model's figures" (
+  field: Field,
+  steps: RulingSteps,
+) with Fs, Disk, FileInfo, FileControl = FakeDisk.new() {
+  check_rulings(field.map(slips => grid_with(slips)), steps)
+}
+
+test "every choice among overlapping alternatives has the model's figures"
+    with Fs, Disk, FileInfo, FileControl = FakeDisk.new() {
+  grids: List<Text> = ["PATAREBEN", "CAPAREBEN", "CATAREBEX", "CAPAREBEX", "PAPAREBEX", "PAPA_EBEN"]
+  check_rulings(grids, List.filled_by(6, row => (u8(row), each(Ruling.accepted, Ruling.rejected))))
+}
+
+test "no key but a ruling's changes a file" (choices: List<u8>)
+    with Fs, Disk, FileInfo, FileControl = FakeDisk.new() {
+  round = small_round()
+  var state = App {}, session = ui.Session.new((60, 16), looks.theme)
+  _ = press(round, edit session, edit state, each(ways_in))
+  for choice in choices.first_items(20) {
+    events = session.active_events()
+    event = events[choice % events.size]
+    is_ruling = state.page is :hearings and event is :key(:char('a' | 'r' | 'u'), _)
+    changes_before = Fs.changes_tried
+    session.send_event(event)
+    _ = render(round, edit session, edit state, "rulings.txt")
+    expect is_ruling or Fs.changes_tried == changes_before
+  }
+}
+
+test "each new page shows its selected row and its keys on any screen" (
+  columns: ScreenColumns,
+  rows: ScreenRows,
+) {
+  for (keys, selected) in [("ha", "1A CAP"), ("h\r", "Abe"), ("c/g\r", "Gus"), ("c\r", "1A CAP")] {
+    frame = frame_after(small_round(), (columns, rows), [keys])
+    expect ui.highlighted_text(frame).words().list().join(" ").contains(selected)
+    expect frame.text().contains("q quit")
+  }
+}
+
+test "every new page can be drawn at any size" (columns: u8, rows: u8) {
+  _ = frame_after(small_round(), (Int(columns), Int(rows)), ["h", "a", enter, "/", enter, enter])
 }
