@@ -8,7 +8,7 @@ const patience = 60s
 
 pub type Browser { child: exec.Child, screen: tui.Pane }
 
-// Starts it on the folder "round" and the list words.txt.
+// Starts it on the folder "round" and the list words.txt, with its rulings in rulings.txt.
 pub fn Browser.start() -> Browser {
   program = settings.program("PROGRAM") else panic("PROGRAM isn't set")
   options = exec.Start {
@@ -19,7 +19,8 @@ pub fn Browser.start() -> Browser {
     input_permit: exec.any_input(),
   }
 
-  :started(child) = exec.start("{program} round words.txt", options) else panic("it didn't start")
+  :started(child) =
+    exec.start("{program} round words.txt rulings.txt", options) else panic("it didn't start")
   Browser { child, screen: tui.Pane.new(80, 24, 0) }
 }
 

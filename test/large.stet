@@ -1,7 +1,8 @@
 // Browses a round that's larger than a real tournament's: 2,000 grids of 21 by 21, and a list of
 // 500,000 words. A quarter of the grids are perfect, a quarter are noise and a quarter are empty.
 // The rest are a wholly different fill of listed words, which is the slowest kind to judge.
-// Then it checks that the same list is refused as CSV.
+// It accepts that fill and some of the noise, and lists the contestants. Then it checks that the
+// same list is refused as CSV.
 import exec
 import io
 import random
@@ -59,6 +60,19 @@ fn check_refusal(csv: Str) {
   }
 }
 
+fn check_rulings(edit running: Browser, white: Int) {
+  (quarter, noise_count) = (grid_count / 4, 20)
+  accepted = quarter + noise_count
+  running.press("\x7f\x7f\x7fh", "Hearings: {quarter + 1} alternatives")
+  running.press("a\r", "{quarter} of {quarter}")
+  running.press(
+    "\x7f{"\x1b[Ba".repeat(noise_count)}\x7fc",
+    "{(accepted * white).with_commas()} forgiven, {(quarter + accepted).with_commas()} perfect.",
+  )
+  running.press("/1997\r\r", "{white} squares forgiven")
+  running.quit()
+}
+
 fn main() {
   var rng = random.new(1)
   io.make_folders("round/grids")
@@ -94,7 +108,10 @@ fn main() {
   running.press("\r", "{white} wrong squares, 0 blank squares. Grid 1 of {quarter}.")
   running.wait_for("│  15A BB")
   running.press("n".repeat(20), "Grid 21 of {quarter}")
-  running.quit()
-  Console.print("loaded in {loaded - started}, and browsed in {Clock.monotonic() - loaded}")
+  browsed = Clock.monotonic()
+  check_rulings(edit running, white)
+  Console.print(
+    "loaded in {loaded - started}, browsed in {browsed - loaded}, and ruled in {Clock.monotonic() - browsed}"
+  )
   check_refusal(words.replace(";", ","))
 }

@@ -15,5 +15,12 @@ fn main() {
   running.press("\r", "defensible in 1 of 1")
   running.press("\r", "defensible: 1A CAP, 2D PEN")
   running.press("\r", "C A P")
+  running.press("\x7f\x7f\x7fh", "undecided")
+  running.press("a", "accepted")
   running.quit()
+
+  var restarted = Browser.start()
+  restarted.wait_for("2 grids")
+  restarted.press("c", "In all: 0 wrong, 1 blank, 1 forgiven, 1 perfect.")
+  restarted.quit()
 }
