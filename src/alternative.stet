@@ -7,8 +7,10 @@ import ./verdict { changed_entries }
 
 pub data Letter { position: Size, char: Char }
 
+pub fn Letter.is_in(self, grid: Grid) -> Bool { grid.squares[@position] == :letter(@char) }
+
 // The letters are in reading order, so the same letters in the same squares are one value.
-pub data Alternative { letters: List<Letter> }
+pub data Alternative { letters: List<Letter> } where not letters.is_empty()
 
 // Returns each group of wrong letters that are tied together in the grid.
 pub fn all_in(puzzle: Puzzle, grid: Grid) -> List<Alternative> {
@@ -38,9 +40,7 @@ fn wrong_letters_in(puzzle: Puzzle, grid: Grid, id: EntryId) -> List<Letter> {
 }
 
 // Whether the grid has all of its letters, whatever else is wrong or blank.
-pub fn Alternative.is_in(self, grid: Grid) -> Bool {
-  @letters.all(letter => grid.squares[letter.position] == :letter(letter.char))
-}
+pub fn Alternative.is_in(self, grid: Grid) -> Bool { @letters.all(letter => letter.is_in(grid)) }
 
 // Returns the entries that it changes, in the order of the clues.
 pub fn Alternative.entries(self, puzzle: Puzzle) -> List<EntryId> {

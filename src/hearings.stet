@@ -1,5 +1,5 @@
 // The alternatives that the judges can rule on.
-import ./alternative { Alternative }
+import ./alternative { Alternative, Letter }
 import ./round { Round }
 import ./rulings { Rulings }
 
@@ -14,17 +14,30 @@ pub fn all(round: Round, rulings: Rulings) -> List<Hearing> {
     alternatives.extend(alternative.all_in(round.puzzle, contestant.grid))
   }
 
-  alternatives.keys()
-    .map(each => hearing_on(round, each))
-    .sorted_by(each => (not each.is_listed, -each.grid_count, each.alternative.reading_order()))
+  // Only the grids with an alternative's first letter are searched for it. Searching them all takes
+  // minutes in a very large round.
+  var hearings = List<Hearing>(), writers = Map<Letter, List<Size>>()
+  for heard in alternatives.keys().sorted_by(each => each.reading_order()) {
+    first = heard.letters[0]
+    if not writers.has(first) { writers[first] = writers_of(round, first) }
+    hearings.push(Hearing {
+      alternative: heard,
+      is_listed: is_listed(round, heard),
+      grid_count: writers[first].count(index => heard.is_in(round.contestants[index].grid)),
+    })
+  }
+
+  hearings.sorted_by(hearing => (not hearing.is_listed, -hearing.grid_count))
 }
 
-fn hearing_on(round: Round, heard: Alternative) -> Hearing {
+// Returns indexes into `Round.contestants`.
+fn writers_of(round: Round, letter: Letter) -> List<Size> {
+  List
+    .filled_by(round.contestants.size, index => Size(index))
+    .filter(index => letter.is_in(round.contestants[index].grid))
+}
+
+fn is_listed(round: Round, heard: Alternative) -> Bool {
   alone = heard.alone_in(round.puzzle.solution)
-  Hearing {
-    alternative: heard,
-    is_listed: heard.entries(round.puzzle)
-      .all(id => round.words.has(round.puzzle.entries[id].word_in(alone))),
-    grid_count: round.contestants.count(contestant => heard.is_in(contestant.grid)),
-  }
+  heard.entries(round.puzzle).all(id => round.words.has(round.puzzle.entries[id].word_in(alone)))
 }
