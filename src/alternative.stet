@@ -40,10 +40,19 @@ fn wrong_letters_in(puzzle: Puzzle, grid: Grid, id: EntryId) -> List<Letter> {
 }
 
 // Whether the grid has all of its letters, whatever else is wrong or blank.
-pub fn Alternative.is_in(self, grid: Grid) -> Bool { @letters.all(letter => letter.is_in(grid)) }
+pub fn Alternative.is_in(self, grid: Grid) -> Bool {
+  claim result == has_letters(grid, self)
+
+  @letters.all(letter => letter.is_in(grid))
+}
 
 // Returns the entries that it changes, in the order of the clues.
 pub fn Alternative.entries(self, puzzle: Puzzle) -> List<EntryId> {
+  claim every id in result { changes(puzzle, self, id) }
+  claim every id in 0..puzzle.entries.size {
+    if changes(puzzle, self, id) { result.has(id) }
+  }
+
   var ids = @letters.flat_map(letter => puzzle.entries_at[letter.position])
   ids.sort()
   ids.dedup()
@@ -68,4 +77,23 @@ pub fn Alternative.title(self, puzzle: Puzzle) -> Text {
 // Sorts alternatives by their squares in reading order, and then by their letters.
 pub fn Alternative.reading_order(self) -> (List<Size>, List<Char>) {
   (@letters.map(letter => letter.position), @letters.map(letter => letter.char))
+}
+
+pub spec fn has_letters(grid: Grid, alternative: Alternative) -> Bool {
+  every letter in alternative.letters { has_letter(grid, letter) }
+}
+
+pub spec fn has_letter(grid: Grid, letter: Letter) -> Bool {
+  letter.position < grid.squares.size and grid.squares[letter.position] == :letter(letter.char)
+}
+
+// Whether one of the alternative's letters is in this square.
+pub spec fn covers(alternative: Alternative, position: Int) -> Bool {
+  any letter in alternative.letters { letter.position == position }
+}
+
+// Whether one of the alternative's letters is in this entry.
+pub spec fn changes(puzzle: Puzzle, alternative: Alternative, id: Int) -> Bool {
+  0 <= id < puzzle.entries.size
+    and any letter in alternative.letters { puzzle.entries[id].positions.has(letter.position) }
 }

@@ -13,6 +13,11 @@ pub fn Rulings.on(self, alternative: Alternative) -> Ruling {
 }
 
 pub fn Rulings.set(edit self, alternative: Alternative, ruling: Ruling) {
+  // A ruling cancels no other.
+  claim every other: Alternative {
+    @on(other) == if other == alternative { ruling } else { (old self).on(other) }
+  }
+
   if ruling is :undecided {
     @made.retain((other, _) => other != alternative)
   } else {
