@@ -14,6 +14,8 @@ pub data Alternative { letters: List<Letter> } where not letters.is_empty()
 
 // Returns each group of wrong letters that are tied together in the grid.
 pub fn all_in(puzzle: Puzzle, grid: Grid) -> List<Alternative> {
+  claim every each in result { has_letters(grid, each) }
+
   var found = List<Alternative>(), covered = Set<EntryId>()
   for id in puzzle.entry_ids() {
     if covered.has(id) or wrong_letters_in(puzzle, grid, id).is_empty() { continue }
@@ -29,6 +31,8 @@ pub fn all_in(puzzle: Puzzle, grid: Grid) -> List<Alternative> {
 }
 
 fn wrong_letters_in(puzzle: Puzzle, grid: Grid, id: EntryId) -> List<Letter> {
+  claim every letter in result { has_letter(grid, letter) }
+
   puzzle.entries[id].positions.filter_map(position => {
     square = grid.squares[position]
     if square is :letter(char) and mark(puzzle.solution.squares[position], square) is :wrong {

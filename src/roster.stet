@@ -1,6 +1,6 @@
 // A list of contestants, with their figures after the rulings.
 import unicode
-import ./alternative { Alternative }
+import ./alternative { Alternative, has_letters }
 import ./round { Round }
 import ./rulings { Rulings }
 import ./scoring { Score }
@@ -12,6 +12,13 @@ pub data Standing { contestant: Size, score: Score }
 pub data Roster { alternative: Alternative? = none, standings: List<Standing> = [] }
 
 pub fn Roster.of(round: Round, rulings: Rulings, alternative: Alternative?) -> Roster {
+  // Each of those contestants is listed once, in order, with their own figures.
+  claim result.standings.map(standing => Int(standing.contestant))
+    == range_list(0, round.contestants.size).filter(index => belongs(round, alternative, index))
+  claim every standing in result.standings {
+    standing.score == scoring.score(round.puzzle, rulings, round.contestants[standing.contestant])
+  }
+
   var standings = List<Standing>()
   for index, contestant in round.contestants {
     if alternative is some(wanted) and not wanted.is_in(contestant.grid) { continue }
@@ -40,4 +47,9 @@ pub fn Roster.matching(self, round: Round, query: Str) -> List<Standing> {
   @standings.filter(
     standing => unicode.name_key(round.contestants[standing.contestant].name).contains(wanted)
   )
+}
+
+spec fn belongs(round: Round, alternative: Alternative?, index: Int) -> Bool {
+  wanted = alternative else return true
+  round.contestants.get(index) is some(contestant) and has_letters(contestant.grid, wanted)
 }

@@ -19,6 +19,12 @@ pub fn record(
   alternative: Alternative,
   ruling: Ruling,
 ) -> Rulings fails Problem {
+  claim never uses files except [files.read, io.update]
+  claim before io.update(changed) { changed == path }
+
+  // **A ruling that's reported as made is saved.**
+  claim if succeeds { io.update returned _ and io.update never failed }
+
   var saved = Rulings.new(), change: Change? = none
   io.update(path, wait: patience, contents => {
     before: List<u8> = contents else rulings_text.format(puzzle, shown).bytes
