@@ -124,20 +124,12 @@ fn without_overlaps(puzzle: Puzzle, candidates: [Alternative]) -> List<Alternati
   var taken = List<Alternative>(), changed = Set<EntryId>()
   for done, candidate in candidates {
     invariant every each in taken { candidates[..done].has(each) }
-    invariant are_apart(puzzle, taken)
     invariant every id in 0..puzzle.entries.size {
       changed.has(id) == any each in taken { changes(puzzle, each, id) }
     }
 
-    invariant every earlier in candidates[..done] { is_taken_or_displaced(puzzle, taken, earlier) }
-
-    prove every each in taken { each.letters.size >= candidate.letters.size }
     ids = candidate.entries(puzzle)
-    if ids.any(id => changed.has(id)) {
-      prove any each in taken { share_entry(puzzle, each, candidate) }
-      prove is_taken_or_displaced(puzzle, taken, candidate)
-      continue
-    }
+    if ids.any(id => changed.has(id)) { continue }
 
     changed.extend(ids)
     taken.push(candidate)

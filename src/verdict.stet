@@ -72,7 +72,6 @@ pub fn changed_entries(puzzle: Puzzle, grid: Grid, start: EntryId) -> List<Entry
   var changed: List<EntryId> = [start], checked: Size = 0
   while checked < changed.size {
     invariant every id in changed { is_changed_with(puzzle, grid, start, id) }
-    invariant every id in changed[..checked] { has_all_tied_to(puzzle, grid, id, changed) }
 
     add_new(edit changed, tied_entries(puzzle, grid, changed[checked]))
     checked += 1

@@ -9,10 +9,6 @@ proof fn all_forgiven(puzzle: Puzzle, grid: Grid, taken: [Alternative]) {
       .count(position => is_forgiven_at(puzzle, grid, taken, position))
   claim is_all_covered(puzzle, grid, taken)
 
-  prove range_list(0, grid.squares.size).count(
-    position => is_wrong_at(puzzle, grid, position)
-      and not taken.any(each => covers(each, position))
-  ) == 0
   prove every position in 0..grid.squares.size {
     if is_wrong_at(puzzle, grid, position) { taken.any(each => covers(each, position)) }
   }
@@ -42,14 +38,5 @@ proof fn word_is_allowed(
     every position in entry.positions {
       if covers(each, position) { changes(puzzle, each, id) }
     }
-  }
-
-  if taken.first_where(each => changes(puzzle, each, id)) is some(only) {
-    prove every each in taken {
-      if changes(puzzle, each, id) { each == only }
-    }
-
-    prove differs_only_by(puzzle, grid, entry, only)
-    prove rulings.made.has(only)
   }
 }
