@@ -66,13 +66,15 @@ The owner has settled the first four.
 - The rulings file is read again for each ruling, so judges who share one keep each other's rulings, and
   see them from then on. On the same alternative, the later ruling stands. If the file has gone, it's
   written again with the rulings that are on the screen.
-- If a save fails after the file has changed, the screen shows what the file has, with a warning.
+- If a save fails after the file was replaced, the earlier rulings are put back. If that fails too, the
+  screen warns that the file may have the change. A save waits five seconds at most for another judge's.
 - `u` on an undecided alternative does nothing, so it doesn't create the file.
 - An empty rulings file is damaged, and so is one that was edited, apart from its line ends or a
   byte-order mark.
 - An alternative that's listed only for its ruling stays after `u`, until the hearings are opened again.
 - The list of those who have an alternative has the same figures and filter as the list of all contestants.
-  A filter is matched whole, spaces included, and doesn't change the totals.
+  Its totals are theirs alone. A filter is matched whole, less any spaces at its ends, and doesn't change
+  the totals.
 - A grid that's opened from those lists starts on the alternative's first entry, or else on the first that
   it missed. If it missed none, all the entries are listed.
 - The CSV is UTF-8, its lines end in LF, and names are given exactly, even one that a spreadsheet would take

@@ -2,25 +2,31 @@
 
 A full-screen terminal program for crossword judges. It takes you from a puzzle to its most missed
 entries, the wrong answers that were given, what those did to the crossing words, and the grids that
-have them. A word list picks out the alternatives that may deserve a hearing.
+have them. A word list picks out the alternatives that may deserve a hearing. It records the judges'
+rulings on those, and gives the scorers the result.
 
     stet build
-    tmp/main sample/round sample/words.txt
+    tmp/main sample/round sample/words.txt tmp/rulings.txt
+    tmp/main sample/round sample/words.txt tmp/rulings.txt --results
 
 In the sample, press Enter three times. That opens 19-Across, then GEL, which six contestants wrote
-for GEM, and then the first of their grids.
+for GEM, and then the first of their grids. Or press `h` and then `a` to accept GEL, which the last
+command needs, since it refuses a rulings file that doesn't exist yet.
 
 ## Keys
 | Key | What it does |
 |-|-|
 | Up, Down, Page Up, Page Down, Home, End | Move in a list |
-| Enter or Right | Open the entry, the answer or the grid |
+| Enter or Right | Open the entry, the answer, the alternative or the grid |
 | Escape, Left or Backspace | Go back |
-| / | Filter the entries by words of a clue or a solution, or by `17`, `17A`, `across` or `down`. Enter keeps the filter, and Escape clears it |
+| / | Filter the entries by words of a clue or a solution, or by `17`, `17A`, `across` or `down`. Filter contestants by any part of a name. Enter keeps the filter, and Escape clears it |
 | d | List only the entries that have a defensible answer |
 | s | Sort by missed, by wrong, by blank or by number |
-| Tab | Move to the crossing words on an answer's page, or to the clue and verdict on a grid's |
-| n, p | Show the next or the previous grid that has the answer |
+| h | On the first page, list the alternatives |
+| a, r, u | Accept the selected alternative, reject it, or make it undecided |
+| c | On the first page, list the contestants |
+| Tab | Move to the crossing words on an answer's page, to the clue and verdict on a grid's, or to a long alternative's words |
+| n, p | Show the next or the previous grid in the list that this one came from |
 | q | Quit |
 
 ## Reading the screen
@@ -31,11 +37,31 @@ for GEM, and then the first of their grids.
   crossing word has another wrong letter, the entry through that letter has to be in the list too, and
   so on. Whether the words suit their clues is for the judges.
 - In a table, a word's wrong letters are red and underlined.
-- In a grid, wrong letters are on red, blanks are `_` on yellow, and the chosen entry is underlined.
+- In a grid, wrong letters are on red, forgiven ones on green, blanks are `_` on yellow, and the chosen
+  entry is underlined.
+- Names are in order with their digits by value, so 13 Solver comes before 129 Solver.
+
+## Rulings and results
+An *alternative* is the wrong letters that are tied together in some grid, by the entries that they share.
+A grid *has* it if it has all of those letters, whatever else is wrong or blank. `h` shows the words that
+each makes by itself in the solution, whether they're all listed, how many grids have it, and its ruling.
+
+An accepted alternative's squares are *forgiven* in each grid that has it. Two that change the same entry
+may make nonsense together, so a grid's accepted alternatives are taken with the most squares first, ties
+in reading order, and one that shares an entry with one already taken is passed over. A rejection forgives
+nothing, and cancels no other ruling.
+
+The lists of contestants and `--results` give the figures after the rulings: the wrong squares that remain,
+the blanks, the forgiven squares, and whether the grid is *perfect*, with nothing wrong or blank left. All
+other figures and verdicts are about what was written.
+
+`--results` needs no terminal. It prints CSV under the header `Contestant,Wrong,Blank,Forgiven,Perfect`.
+With no rulings file, the figures are as written, and a named one that's missing is refused.
 
 ## Files
-The first operand is a round's folder, and the second is the word list. All are UTF-8 text, in either
-case. [sample/](sample) has one of each.
+The first operand is a round's folder, and the second is the word list. Their files are UTF-8 text, in
+either case, and [sample/](sample) has one of each. The third operand is the rulings file, which you only
+need in order to rule.
 
 | File | What it holds |
 |-|-|
@@ -43,8 +69,11 @@ case. [sample/](sample) has one of each.
 | ROUND/clues.txt | The headings `Across` and `Down`, and under each a line such as `17. A clue` for every entry |
 | ROUND/grids/NAME.txt | The grid of the contestant NAME, written like the solution, with `.` or `_` for a blank |
 | WORDS | A word or a phrase on each line. Spaces, punctuation and symbols are ignored, and so are a score after `;` or a tab, and lines that begin with `#` |
+| RULINGS | The solution, and a line such as `accepted 19A GEL, 15D ELL` for each ruling. The first ruling creates it. It's for reading and not for editing, since it ends in a checksum |
 
-If a file doesn't fit the puzzle, the program says what's wrong with it, and exits with 1.
+If a file doesn't fit the puzzle, the program says what's wrong with it, and exits with 1. The same goes
+for a rulings file that's damaged or was made for another solution, which is left alone. Changing the clues,
+the word list or the grids loses no ruling. Each is saved as it's made, and one that can't be saved isn't made.
 
 A square holds one character. To transcribe a rebus, choose a digit that the puzzle doesn't use, and write
 it for that square in the solution, in each grid that has the rebus right, and in the list's words. If 1
@@ -98,17 +127,34 @@ handed to the screens. They're about calls that return, so they don't rule out a
 - **The list of entries** has each one that matches the filter, once, and under `d` just those of them
   that are defensible in some grid. It's in the chosen order, with ties in the order of the clues.
   Whether an entry matches the filter's words is only tested.
+- **Forgiven squares.** Only a wrong letter is forgiven, once, and only by an accepted alternative that the
+  grid has. The alternatives that are taken in a grid share no entry, and all their wrong letters are
+  forgiven. An accepted one is passed over only for one that shares an entry with it and has at least as
+  many squares. Which of two equal ones is taken is only tested.
+- **Results.** A contestant's remaining and forgiven squares add up to those that they got wrong, and their
+  blanks are as written. A grid is perfect only if each entry has the solution's word or an accepted
+  alternative's. A list of contestants has everyone, or just those who have its alternative, each once and
+  with their own figures. Its totals, its filter and the CSV are only tested.
+- **Hearings.** Each alternative that has a ruling, or was found in a grid, is listed once, with the true
+  number of grids that have it. Listed ones come first, and then those that most grids have. Finding a
+  grid's alternatives, the words that they make, and the order of ties are only tested.
+- **Saving.** A save reports success only if the update of the named file succeeded. What it writes, and
+  that the screen then shows the same, are only tested.
 
-The compiler checks that the program's only use of files is to read them. The runtime lets it read only
-the folder and the file that you name.
+The compiler checks that files are changed only by the function that makes or undoes a ruling. The runtime
+lets the program read only what you name, and change only the rulings file.
 
 ## What's only tested
 - Which file is read for what, turning its text into squares, clues and spellings, giving each entry
   its own clue and each contestant the squares of their own file, and the messages about bad files.
 - The order of answers that tie, of an answer's grids and of its crossing words, and which answer is
   called the commonest wrong one, which an entry opens on.
+- The order of names.
+- The rulings file: that rulings read back as they were, that a damaged file or another solution's is
+  refused, and that no ruling that was shown is lost to a full or failing disk, a kill, a power cut or
+  another judge who shares the file. The disk in those tests is simulated.
 - The keys, and all that's drawn. That includes which figure goes in which column, the Listed column,
   the wording of verdicts, the colors, and the entries that are listed beside a grid. Each page's tables
   are compared with a plain model (src/model.tests) on generated rounds of one 3 by 3 puzzle.
 - Size and speed. A script browses 2,000 grids of 21 by 21 with a list of 500,000 words, which load in
-  a few seconds, and checks that the same list is refused as CSV.
+  a few seconds, rules on some of their alternatives, and checks that the same list is refused as CSV.
