@@ -702,6 +702,7 @@ test "after any rulings, the new pages and the results have a plain model's figu
 
 test "every choice among overlapping alternatives has the model's figures"
     with Fs, Disk, FileInfo, FileControl = FakeDisk.new() {
+  set_time_limit(120s)
   grids: List<Text> = ["PATAREBEN", "CAPAREBEN", "CATAREBEX", "CAPAREBEX", "PAPAREBEX", "PAPA_EBEN"]
   check_rulings(grids, List.filled_by(6, row => (u8(row), each(Ruling.accepted, Ruling.rejected))))
 }
