@@ -1,11 +1,9 @@
 # Notes
 
 ## Open questions
-- Should accepting an alternative ever cost a contestant a forgiven square? By the rule for overlaps it
-  can: one of three squares is taken first, and may displace two of two squares each. The program follows
-  that rule.
-- After `n` or `p` in a grid that was opened from a list of contestants, which row should going back
-  select? The program selects the grid that was shown last, as it does on an answer's page.
+- Should an answer that has both wrong letters and blanks, such as G_L for GEM, take a ruling? A blank can't
+  be forgiven, so the program rules on its wrong letters alone. G_L then shares its ruling with GEL, and
+  those who wrote it keep their blank.
 
 ## Rules that must always hold
 1. A wrong square counts once for a contestant, although it spoils two entries.
@@ -24,15 +22,22 @@
 11. A ruling that's shown as made is saved, and a failed save loses no earlier one.
 12. Changing the clues, the word list or the grids loses no ruling. A rulings file that's damaged, or was
     made for another solution, is refused and left alone.
+13. An answer never shows one ruling while the hearings page shows another for it.
+14. A ruling is saved in the same way, whichever page it's made on.
+15. The figures, verdicts and order in an entry's list of answers, and on an answer's page, are about what
+    was written, whatever the rulings.
 
 ## Other rules
-The owner has settled the first four.
+The owner has settled the first six.
 - An alternative is judged as each contestant really wrote it, with the wrong letters that are tied to
   it: those in the words that cross its wrong squares, those in the words that cross *them*, and so on.
   So one answer can be defensible in some grids and not in others.
 - A blank makes an entry missed, and wrong letters and blanks keep columns of their own.
 - A square holds one character, so a rebus is transcribed as one.
 - The word list has one format. The program refuses others, and doesn't guess at them.
+- The rule for overlaps holds even where it costs a contestant a forgiven square. So it also holds for
+  those who wrote an accepted answer.
+- After `n` or `p` in a grid, going back selects the grid that was shown last.
 - A line that gives no word, such as `,,` or `;50`, doesn't count for or against a word list. Any space or
   invisible character at either end of a line is left out. In telling whether a line is doubtful, the
   digits, spaces, punctuation and symbols of every script count, but only the plain `,`, `/` and `;`.
@@ -60,8 +65,9 @@ The owner has settled the first four.
 - The correct answer is listed among the others, but an entry opens on its commonest wrong one.
 - A filter finds the entries that match all of its words, in either case. While it's typed, Up and Down
   move in the list.
-- The pages need a screen of 60 by 16 or more. Above a table, a clue is cut to four rows, and it can be
-  read whole beside a grid.
+- The pages need a screen of 60 by 16 or more. Above a table, a clue is cut to four rows, or fewer if a
+  message needs the room, and it can be read whole beside a grid. Where the list of answers is short of
+  width, its headings are shortened.
 - The round and the word list are read once, so a corrected grid shows only after a restart.
 - The rulings file is read again for each ruling, so judges who share one keep each other's rulings, and
   see them from then on. On the same alternative, the later ruling stands. If the file has gone, it's
@@ -71,6 +77,9 @@ The owner has settled the first four.
 - `u` on an undecided alternative does nothing, so it doesn't create the file.
 - An empty rulings file is damaged, and so is one that was edited, apart from its line ends or a
   byte-order mark.
+- An answer whose only errors are blanks shows no ruling, and `a`, `r` and `u` say why it can't have one.
+- The message that a ruling on an answer can't be made stays until another answer is selected, the page is
+  left or a ruling is saved. Moving among the answer's grids or crossing words doesn't clear it.
 - An alternative that's listed only for its ruling stays after `u`, until the hearings are opened again.
 - The list of those who have an alternative has the same figures and filter as the list of all contestants.
   Its totals are theirs alone. A filter is matched whole, less any spaces at its ends, and doesn't change
