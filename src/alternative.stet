@@ -43,6 +43,20 @@ fn wrong_letters_in(puzzle: Puzzle, grid: Grid, id: EntryId) -> List<Letter> {
   })
 }
 
+// Returns what this word alone changes in the solution, or none if it has no wrong letter. Its
+// blanks are left out, since they can't be forgiven.
+pub fn of_word(puzzle: Puzzle, id: EntryId, word: [Square]) -> Alternative? {
+  var letters = List<Letter>()
+  for index, position in puzzle.entries[id].positions {
+    square = word[index]
+    if square is :letter(char) and mark(puzzle.solution.squares[position], square) is :wrong {
+      letters.push(Letter { position, char })
+    }
+  }
+
+  if letters.is_empty() { none } else { Alternative { letters } }
+}
+
 // Whether the grid has all of its letters, whatever else is wrong or blank.
 pub fn Alternative.is_in(self, grid: Grid) -> Bool {
   claim result == has_letters(grid, self)
