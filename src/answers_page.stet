@@ -6,33 +6,44 @@ import ./keys
 import ./looks { count_cell, number_column }
 import ./round { Answer, Round }
 
-pub fn show(round: Round, edit state: App) {
-  solution = round.puzzle.solution_to(state.entry)
-  answers = round.reports[state.entry].answers
-  looks.short_clue(round, state.entry)
-  ui.label("Solution: {spell(solution)}")
+// What the table needs beside its words, for its full headings and the longest verdict.
+const full_width_beside_words = 69
 
-  ui.panel("Answers given", () => {
-    columns = [
-      looks.word_column("Answer"),
-      number_column("Grids"),
-      number_column("Wrong squares"),
-      number_column("Blanks"),
-      ui.TableColumn { title: "Verdict" },
-    ]
-    state.answer = ui.table_list("answers", columns, answers.size, state.answer, (row, column) => {
-      answer = answers[row]
-      match column {
-        0 => looks.marked_word(solution, answer.word)
-        1 => count_cell(answer.attempts.size, looks.heading)
-        2 => count_cell(answer.errors.wrong, looks.wrong)
-        3 => count_cell(answer.errors.blank, looks.blank)
-        else => verdict_label(round, answer)
-      }
-    })
+pub fn show(round: Round, edit state: App) {
+  looks.short_clue(round, state.entry)
+  ui.label("Solution: {spell(round.puzzle.solution_to(state.entry))}")
+
+  ui.with_size((width, _) => {
+    ui.panel("Answers given", () => { state.answer = answer_table(round, state, width) })
   })
 
   if keys.is_open_pressed("crossings and grids") { state.open_answer() }
+}
+
+// Returns the selected row.
+fn answer_table(round: Round, state: App, width: Size) -> Size {
+  solution = round.puzzle.solution_to(state.entry)
+  answers = round.reports[state.entry].answers
+  has_room = width >= max(solution.size, "Answer".size) + full_width_beside_words
+  columns = [
+    looks.word_column("Answer"),
+    number_column("Grids"),
+    number_column(if has_room { "Wrong squares" } else { "Wrong" }),
+    number_column(if has_room { "Blanks" } else { "Blank" }),
+    ui.TableColumn { title: "Verdict" },
+    looks.word_column("Ruling"),
+  ]
+  ui.table_list("answers", columns, answers.size, state.answer, (row, column) => {
+    answer = answers[row]
+    match column {
+      0 => looks.marked_word(solution, answer.word)
+      1 => count_cell(answer.attempts.size, looks.heading)
+      2 => count_cell(answer.errors.wrong, looks.wrong)
+      3 => count_cell(answer.errors.blank, looks.blank)
+      4 => verdict_label(round, answer)
+      else => if state.ruling_on(round, answer) is some(ruling) { looks.ruling_label(ruling) }
+    }
+  })
 }
 
 fn verdict_label(round: Round, answer: Answer) {

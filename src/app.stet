@@ -7,7 +7,7 @@ import ./listing { Listing }
 import ./puzzle { EntryId }
 import ./roster { Roster, Standing }
 import ./round { Answer, Round }
-import ./rulings { Rulings }
+import ./rulings { Ruling, Rulings }
 
 // `App.opener_of` says which page each is opened from.
 pub type Page = entries | answers | crossings | grid | hearings | roster | roster_grid
@@ -95,6 +95,11 @@ pub fn App.opened_answer(self, round: Round) -> read Answer {
   from round
 
   round.reports[@entry].answers[@answer]
+}
+
+// Returns none if this answer to the open entry has no wrong letter to rule on.
+pub fn App.ruling_on(self, round: Round, answer: Answer) -> Ruling? {
+  @rulings.on(try alternative.of_word(round.puzzle, @entry, answer.word))
 }
 
 pub fn App.opened_contestant(self, round: Round) -> read Contestant {

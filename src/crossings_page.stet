@@ -33,6 +33,13 @@ pub fn show(round: Round, edit state: App) {
     grid_table(round, state.entry, answer, edit state.attempt)
   })
 
+  if state.ruling_on(round, answer) is some(ruling) {
+    ui.row(gap: 1, () => {
+      ui.label("Ruling:")
+      looks.ruling_label(ruling)
+    })
+  }
+
   ui.autofocus("grids")
 
   is_on_grids = ui.has_focus("grids")

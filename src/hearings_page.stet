@@ -79,15 +79,7 @@ fn hearing_table(round: Round, rulings: Rulings, rows: [Hearing], edit selected:
       1 if hearing.is_listed => ui.label("yes", style: looks.defensible)
       1 => ui.label("no", style: looks.muted)
       2 => ui.label("{hearing.grid_count}", align: :right)
-      else => ruling_label(rulings.on(hearing.alternative))
+      else => looks.ruling_label(rulings.on(hearing.alternative))
     }
-  })
-}
-
-fn ruling_label(ruling: Ruling) {
-  ui.label(ruling.name, style: match ruling {
-    :undecided => looks.muted
-    :accepted => looks.forgiven
-    :rejected => looks.wrong
   })
 }

@@ -54,6 +54,9 @@ fn totals(app: HostProcess) -> Text {
   line
 }
 
+// The keys that go to the first page, clear its filter, and open the entry that has this label.
+fn to_entry(label: Str) -> Text { "{left.repeat(3)}/{"\x7f".repeat(3)}{label}\r\r" }
+
 // Returns the letters of the drawn grid that are on this color. The table beside it is left out,
 // since its selected row is reversed too.
 fn letters_on(app: HostProcess, color: tui.Color) -> Text {
@@ -275,6 +278,18 @@ test "a kill, a power cut or a bad disk loses no ruling that was shown" with sce
 
     expect results().has("Ben Ortiz,0,0,1,yes")
     if shown.has("1A GAP, 1D GEL yes 1 accepted") { expect results().has("Edith Marsh,0,0,2,yes") }
+  })
+}
+
+test "an answer shows a ruling that was made on the hearings page" with scenarios {
+  with_sample(() => {
+    rule("{down}r")
+    app = open()
+    expect press(app, to_entry("1A")).has("GAP 1 1 · defensible in 1 of 1 rejected")
+    expect press(app, to_entry("1D")).has("GEL 1 1 · defensible in 1 of 1 rejected")
+    expect press(app, "{end}\r").has("Ruling: rejected")
+    expect press(app, to_entry("19A")).has("GEL 6 1 · defensible in 5 of 6 undecided")
+    quit(app)
   })
 }
 

@@ -5,6 +5,7 @@ import ./grid { Grid, Square, spell }
 import ./marking { Errors, mark }
 import ./puzzle { EntryId }
 import ./round { Round }
+import ./rulings { Ruling }
 import ./verdict { Verdict }
 
 pub const plain = Style {}
@@ -54,6 +55,14 @@ pub fn marked_word(expected: [Square], given: [Square]) {
 pub fn count_cell(count: Size, style: Style) {
   if count == 0 { return ui.label("·", style: muted, align: :right) }
   ui.label("{count}", style: style, align: :right)
+}
+
+pub fn ruling_label(ruling: Ruling) {
+  ui.label(ruling.name, style: match ruling {
+    :undecided => muted
+    :accepted => forgiven
+    :rejected => wrong
+  })
 }
 
 pub fn errors_text(errors: Errors) -> Text {

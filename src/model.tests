@@ -99,7 +99,7 @@ pub fn answer_line(grids: [Text], clue: Clue, word: Str) -> Text {
   "{word} for {clue.word(solution)}, in {count}."
 }
 
-pub fn answer_rows(grids: [Text], clue: Clue) -> List<Text> {
+pub fn answer_rows(grids: [Text], clue: Clue, rulings: Map<Text, Text>) -> List<Text> {
   answers(grids, clue).map(word => {
     given = givers(grids, clue, word)
     defensible = given.count(grid => is_defensible(grid, clue))
@@ -115,7 +115,8 @@ pub fn answer_rows(grids: [Text], clue: Clue) -> List<Text> {
       "defensible in {defensible} of {given.size}"
     }
 
-    "{word} {given.size} {cell(wrong_in(given[0], clue))} {cell(word.count("_"))} {verdict}"
+    ruling = ruling_on(clue, word, rulings).map(name => " {name}") else ""
+    "{word} {given.size} {cell(wrong_in(given[0], clue))} {cell(word.count("_"))} {verdict}{ruling}"
   })
 }
 
@@ -176,6 +177,21 @@ fn alternative_at(grid: Str, start: Int) -> Text {
   }
 
   List.filled_by(9, at => "{Char(if squares.has(at) { grid[at] } else { solution[at] })}").join("")
+}
+
+// The solution with this answer's letters written in.
+pub fn alone(clue: Clue, word: Str) -> Text {
+  var squares = solution.chars.map(char => "{char}")
+  for index, at in clue.positions {
+    if word[index] != '_' { squares[at] = "{Char(word[index])}" }
+  }
+
+  squares.join("")
+}
+
+pub fn ruling_on(clue: Clue, word: Str, rulings: Map<Text, Text>) -> Text? {
+  if alone(clue, word) == solution { return none }
+  rulings.get(alone(clue, word)) else "undecided"
 }
 
 pub fn has(grid: Str, alternative: Str) -> Bool {

@@ -73,18 +73,25 @@ test "opening an entry lists its answers by frequency" {
     "1-Across: Tom, for one",
     "Solution: CAT",
     "Answers given",
-    "Answer Grids Wrong squares Blanks Verdict",
-    "CAP 3 1 · defensible in 2 of 3",
+    "Answer Grids Wrong squares Blanks Verdict Ruling",
+    "CAP 3 1 · defensible in 2 of 3 undecided",
     "CAT 3 · · correct",
-    "COT 1 1 · a word, but a crossing fails",
+    "COT 1 1 · a word, but a crossing fails undecided",
     "enter crossings and grids escape back q quit",
   ]
   expect screen_after([down, enter])[5..9] == [
     "TEN 3 · · correct",
-    "PEN 2 1 · defensible in 2 of 2",
-    "PEX 1 2 · not in the list",
-    "T_X 1 1 1 unfinished",
+    "PEN 2 1 · defensible in 2 of 2 undecided",
+    "PEX 1 2 · not in the list undecided",
+    "T_X 1 1 1 unfinished undecided",
   ]
+}
+
+test "the answers' headings are shortened before a verdict is cut to make room for a ruling" {
+  expect lines_of(frame_after(small_round(), (60, 16), [enter]))[4..6]
+    == ["Answer Grids Wrong Blank Verdict Ruling", "CAP 3 1 · defensible in 2 of 3 undecided"]
+  expect lines_of(frame_after(small_round(), (each(66..=80), 16), [enter]))
+    .has("COT 1 1 · a word, but a crossing fails undecided")
 }
 
 test "an entry opens on its commonest wrong answer, or else on its first" {
@@ -110,6 +117,7 @@ test "opening an answer shows what it did to the crossing words, and who gave it
     "Bea 1 · defensible: 1A CAP, 3D PEN",
     "Cyd 1 · defensible: 1A CAP, 3D PEN",
     "Abe 2 · 3D PEX isn't in the list",
+    "Ruling: undecided",
     "enter grid tab crossings escape back q quit",
   ]
 }
@@ -460,7 +468,7 @@ fn check_way_to_grid(grids: [Text], row: Size, index: Size) {
   keys += enter
   answers = frame_after(round, tall_screen, [keys])
   expect lines_of(answers)[1..3] == [clue.line(), solution_line]
-  expect table_in(answers, "Answers given") == model.answer_rows(grids, clue)
+  expect table_in(answers, "Answers given") == model.answer_rows(grids, clue, Map())
 
   answer_row = model.answers(grids, clue).find(word) else panic("its answer is listed")
   keys += "{home}{down.repeat(answer_row)}{enter}"
@@ -650,7 +658,7 @@ test "n and p step through the list of contestants that a grid came from, and st
 // Makes each ruling by its key, on the alternative in that row, and then reads the new pages.
 fn check_rulings(grids: [Text], steps: [(u8, Ruling)]) {
   (round, alternatives) = (round_with(grids), model.alternatives(grids))
-  var keys = "h", made = Map<Text, Text>()
+  var keys = "sssh", made = Map<Text, Text>()
   for (choice, ruling) in if alternatives.is_empty() { [] } else { steps } {
     row = choice % alternatives.size
     keys += "{home}{down.repeat(row)}{ruling.name[..1]}"
@@ -677,7 +685,15 @@ fn check_rulings(grids: [Text], steps: [(u8, Ruling)]) {
     drawn = press(round, edit session, edit state, if index == 0 { enter } else { "n" })
     expect green_squares(drawn) == model.forgiven(grid, made)
   }
+
+  for row, clue in model.clues {
+    listed = press(round, edit session, edit state, to_entry(row))
+    expect table_in(listed, "Answers given") == model.answer_rows(grids, clue, made)
+  }
 }
+
+// Goes from any page to the answers for this row of the clues. They have to be sorted by number.
+fn to_entry(row: Size) -> Text { "{left.repeat(3)}{home}{down.repeat(row)}{enter}" }
 
 fn press(round: Round, edit session: ui.Session, edit state: App, keys: Str) -> Frame {
   session.send_keys(keys)
