@@ -1,13 +1,12 @@
 // The alternatives, and the judges' ruling on each.
 import extra/term_ui as ui
-import ./alternative { Alternative }
 import ./app { App }
 import ./hearings { Hearing }
 import ./keys
 import ./looks { number_column, word_column }
 import ./round { Round }
-import ./rulings { Ruling, Rulings }
-import ./rulings_file
+import ./ruling_keys
+import ./rulings { Rulings }
 
 // A row may have no room for all of an alternative's words, so they can be scrolled below the
 // table.
@@ -31,38 +30,11 @@ pub fn show(round: Round, rulings_path: Path?, edit state: App) {
   if state.notice is some(notice) { ui.text(notice, style: looks.warning) }
 
   ui.autofocus("hearings")
-  if pressed_ruling() is some(ruling) { rule(round, rulings_path, selected, ruling, edit state) }
+  if ruling_keys.pressed() is some(ruling) {
+    ruling_keys.rule(round, rulings_path, selected, ruling, edit state)
+  }
+
   if keys.is_open_pressed("grids") { state.open_roster(round, selected) }
-}
-
-fn pressed_ruling() -> Ruling? {
-  if ui.is_pressed(:char('a'), help: "accept") { return :accepted }
-  if ui.is_pressed(:char('r'), help: "reject") { return :rejected }
-  if ui.is_pressed(:char('u'), help: "undo") { return :undecided }
-  none
-}
-
-fn rule(
-  round: Round,
-  rulings_path: Path?,
-  alternative: Alternative,
-  ruling: Ruling,
-  edit state: App,
-) {
-  state.notice = none
-  if ruling is :undecided and state.rulings.on(alternative) is :undecided { return }
-
-  path = rulings_path else {
-    state.notice = "To make a ruling, a rulings file has to be named after the word list."
-    return
-  }
-
-  state.rulings = rulings_file.record(
-    path, round.puzzle, state.rulings, alternative, ruling,
-  ) catch problem {
-    state.notice = "The ruling can't be saved, so it wasn't made. {problem.message}."
-    return
-  }
 }
 
 fn hearing_table(round: Round, rulings: Rulings, rows: [Hearing], edit selected: Size) {

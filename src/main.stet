@@ -9,18 +9,18 @@ import system
 import terminal
 import extra/term_ui as ui
 import ./app { App }
-import ./hearings_page
 import ./load
 import ./looks
 import ./results
 import ./round { Round }
+import ./ruling_keys
 import ./rulings { Rulings }
 import ./rulings_file
 import ./view
 
 // **Only making or undoing a ruling changes a file.**
 claim never uses files except [files.read, rulings_file.record]
-claim never uses rulings_file.record except [hearings_page.rule]
+claim never uses rulings_file.record except [ruling_keys.rule]
 
 // Browses the wrong answers in a round of a crossword tournament.
 data Options {
