@@ -5,18 +5,23 @@ import ./grid { spell }
 import ./keys
 import ./looks { count_cell, number_column }
 import ./round { Answer, Round }
+import ./ruling_keys
 
 // What the table needs beside its words, for its full headings and the longest verdict.
 const full_width_beside_words = 69
 
-pub fn show(round: Round, edit state: App) {
+pub fn show(round: Round, rulings_path: Path?, edit state: App) {
   looks.short_clue(round, state.entry)
   ui.label("Solution: {spell(round.puzzle.solution_to(state.entry))}")
 
+  row_before = state.answer
   ui.with_size((width, _) => {
     ui.panel("Answers given", () => { state.answer = answer_table(round, state, width) })
   })
 
+  if state.answer != row_before { state.notice = none }
+
+  ruling_keys.answer_controls(round, rulings_path, edit state)
   if keys.is_open_pressed("crossings and grids") { state.open_answer() }
 }
 

@@ -43,18 +43,21 @@ pub fn App.open_entry(edit self, round: Round, id: EntryId) {
   @page = :answers
   @entry = id
   @answer = round.reports[id].commonest_wrong_answer() else 0
+  @notice = none
 }
 
 pub fn App.open_answer(edit self) {
   @page = :crossings
   @crossing_row = 0
   @attempt = 0
+  @notice = none
 }
 
 pub fn App.open_grid(edit self, attempt: Size) {
   @page = :grid
   @attempt = attempt
   @picked_entry = @entry
+  @notice = none
 }
 
 pub fn App.open_roster_grid(edit self, round: Round, row: Size) {
@@ -130,7 +133,10 @@ pub fn App.roster_rows(self, round: Round) -> List<Standing> {
   @roster.matching(round, @name_query)
 }
 
-pub fn App.go_back(edit self) { @page = @opener_of(@page) }
+pub fn App.go_back(edit self) {
+  if @page is :crossings { @notice = none }
+  @page = @opener_of(@page)
+}
 
 pub fn App.opener_of(self, page: Page) -> Page {
   match page {

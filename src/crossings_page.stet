@@ -7,6 +7,7 @@ import ./keys
 import ./looks { count_cell, grids_text, number_column, word_column }
 import ./puzzle { EntryId }
 import ./round { Answer, Round }
+import ./ruling_keys
 
 // More crossings than this are scrolled, to leave room for the grids.
 const max_crossing_rows = 8
@@ -14,7 +15,7 @@ const max_crossing_rows = 8
 // A table's borders and its headings.
 const rows_around_table = 3
 
-pub fn show(round: Round, edit state: App) {
+pub fn show(round: Round, rulings_path: Path?, edit state: App) {
   answer = state.opened_answer(round)
   looks.short_clue(round, state.entry)
   word = spell(answer.word)
@@ -33,13 +34,7 @@ pub fn show(round: Round, edit state: App) {
     grid_table(round, state.entry, answer, edit state.attempt)
   })
 
-  if state.ruling_on(round, answer) is some(ruling) {
-    ui.row(gap: 1, () => {
-      ui.label("Ruling:")
-      looks.ruling_label(ruling)
-    })
-  }
-
+  ruling_keys.answer_controls(round, rulings_path, edit state)
   ui.autofocus("grids")
 
   is_on_grids = ui.has_focus("grids")

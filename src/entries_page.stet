@@ -1,6 +1,5 @@
 // The first page: the puzzle's entries, and how many grids missed each.
 import extra/term_ui as ui
-import extra/tui { Run }
 import ./app { App }
 import ./grid { spell }
 import ./keys
@@ -43,12 +42,7 @@ fn entry_list(round: Round, edit state: App) {
 
 // These have a row of their own, since the line of help has no room for them on a narrow screen.
 fn judging_keys(round: Round, edit state: App) {
-  ui.styled_text([
-    Run { text: "h " },
-    Run { text: "hearings", style: looks.muted },
-    Run { text: "  c " },
-    Run { text: "contestants", style: looks.muted },
-  ])
+  looks.key_names([('h', "hearings"), ('c', "contestants")])
   if ui.is_pressed(:char('h')) { state.open_hearings(round) }
   if ui.is_pressed(:char('c')) { state.open_roster(round, none) }
 }

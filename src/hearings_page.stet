@@ -30,7 +30,8 @@ pub fn show(round: Round, rulings_path: Path?, edit state: App) {
   if state.notice is some(notice) { ui.text(notice, style: looks.warning) }
 
   ui.autofocus("hearings")
-  if ruling_keys.pressed() is some(ruling) {
+  if ruling_keys.pressed(is_in_help: true) is some(ruling) {
+    state.notice = none
     ruling_keys.rule(round, rulings_path, selected, ruling, edit state)
   }
 

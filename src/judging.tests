@@ -1,4 +1,5 @@
 // These tests run the real main on the sample round, on a simulated machine.
+import extra/term_ui as ui
 import extra/tui
 import server/scenarios { CommandResult, HostProcess, read_file, run_command, wait, write_file }
 import ./fixture
@@ -10,6 +11,7 @@ const down = "\x1b[B"
 const left = "\x1b[D"
 const home = "\x1b[H"
 const end = "\x1b[F"
+const key_names = "a accept r reject u undo"
 const solution = "TAP#SOY ERA#HUE LETTERS ##TAB## OPERATE AIR#NIL TEN#GEM"
 
 fn with_sample(scene: fn()) {
@@ -281,15 +283,24 @@ test "a kill, a power cut or a bad disk loses no ruling that was shown" with sce
   })
 }
 
-test "an answer shows a ruling that was made on the hearings page" with scenarios {
+test "an answer shows its ruling wherever that was made, and after a restart" with scenarios {
   with_sample(() => {
     rule("{down}r")
     app = open()
     expect press(app, to_entry("1A")).has("GAP 1 1 · defensible in 1 of 1 rejected")
     expect press(app, to_entry("1D")).has("GEL 1 1 · defensible in 1 of 1 rejected")
-    expect press(app, "{end}\r").has("Ruling: rejected")
+    expect press(app, "{end}\r").has("{key_names} Ruling: rejected")
     expect press(app, to_entry("19A")).has("GEL 6 1 · defensible in 5 of 6 undecided")
+    _ = press(app, "{to_entry("1D")}{end}a")
     quit(app)
+
+    restarted = open()
+    expect press(restarted, to_entry("1A")).has("GAP 1 1 · defensible in 1 of 1 accepted")
+    expect results().has("Edith Marsh,1,0,1,no")
+    _ = press(restarted, "{end}u")
+    rows = hearing_rows(restarted)
+    expect rows.size == 5 and decided(rows).is_empty() and results().has("Edith Marsh,2,0,0,no")
+    quit(restarted)
   })
 }
 
@@ -341,6 +352,123 @@ test "a grid that's opened from an answer shows what's forgiven, and keeps its f
     expect shown[2].ends_with("1 square forgiven")
       and shown.any(line => line.contains("defensible"))
     expect letters_on(app, :green) == "L" and letters_on(app, :red) == ""
+    quit(app)
+  })
+}
+
+fn selection(app: HostProcess) -> Text {
+  ui.highlighted_text(frame_of(app)).words().list().join(" ")
+}
+
+// Goes to the hearings, and returns their rows.
+fn hearing_rows(app: HostProcess) -> List<Text> {
+  lines = press(app, "{left.repeat(3)}h")
+  copy lines[3..lines.size - 2]
+}
+
+fn decided(rows: [Text]) -> List<Text> { rows.filter(row => not row.ends_with("undecided")) }
+
+test "accepting an answer in its entry's list is the same as accepting its hearing" with scenarios {
+  with_sample(() => {
+    app = open()
+    _ = press(app, to_entry("19A"))
+    expect selection(app) == "GEL 6 1 · defensible in 5 of 6 undecided"
+    _ = press(app, "a")
+    expect selection(app) == "GEL 6 1 · defensible in 5 of 6 accepted"
+
+    crossing = press(app, to_entry("15D"))
+    expect crossing.has("ELL 5 1 · defensible in 5 of 5 accepted")
+    expect crossing.has("EXL 1 2 · not in the list undecided")
+    rows = hearing_rows(app)
+    expect rows.size == 5 and decided(rows) == ["19A GEL, 15D ELL yes 6 accepted"]
+    expect totals(app) == "In all: 6 wrong, 9 blank, 6 forgiven, 6 perfect."
+    quit(app)
+
+    other = open("round words.txt other.txt")
+    _ = press(other, "ha")
+    quit(other)
+    expect read_file("rulings.txt") is some(saved) and read_file("other.txt") == saved
+  })
+}
+
+test "an answer that isn't listed can be accepted on its own page" with scenarios {
+  with_sample(() => {
+    app = open()
+    shown = press(app, "{to_entry("1A")}\r{down}a")
+    expect shown[0].ends_with("1-Across › RAP") and shown.has("{key_names} Ruling: accepted")
+    expect selection(app).starts_with("Hugo Brandt")
+    _ = press(app, "\r")
+    expect letters_on(app, :green) == "R" and letters_on(app, :red) == "P"
+    quit(app)
+    expect results().has("Greta Lund,0,0,1,yes") and results().has("Hugo Brandt,1,0,1,no")
+  })
+}
+
+test "a ruling on an answer is for all that it changes, though no grid has just that"
+    with scenarios {
+  with_sample(() => {
+    app = open()
+    before = hearing_rows(app)
+    _ = press(app, "{to_entry("17A")}a")
+    expect hearing_rows(app)
+      == before[..4]
+        + ["17A NIX, 15D EXM no 1 accepted", "17A NIX, 19A GEL, 15D EXL no 1 undecided"]
+    expect results().has("Farid Aziz,1,0,1,no")
+
+    _ = press(app, "{to_entry("17A")}u")
+    expect hearing_rows(app) == before
+    quit(app)
+  })
+}
+
+test "accepting an answer with two wrong letters accepts neither of them alone" with scenarios {
+  with_sample(() => {
+    app = open()
+    _ = press(app, "{to_entry("15D")}{end}a")
+    rows = hearing_rows(app)
+    expect rows.size == 5 and decided(rows) == ["17A NIX, 19A GEL, 15D EXL no 1 accepted"]
+    expect press(app, to_entry("17A")).has("NIX 1 1 · not in the list undecided")
+    expect press(app, to_entry("19A")).has("GEL 6 1 · defensible in 5 of 6 undecided")
+    expect results().has("Farid Aziz,0,0,2,yes") and results().has("Ben Ortiz,1,0,0,no")
+    expect totals(app) == "In all: 10 wrong, 9 blank, 2 forgiven, 4 perfect."
+    quit(app)
+  })
+}
+
+test "the keys do nothing to the correct answer, and nor does u to an undecided one"
+    with scenarios {
+  with_sample(() => {
+    app = open()
+    listed = press(app, "{to_entry("19A")}{down}")
+    expect selection(app) == "GEM 5 · · correct" and listed.has(key_names)
+    for key in ["a", "r", "u"] { expect press(app, key) == listed }
+
+    opened = press(app, "\r")
+    expect opened.has(key_names)
+    for key in ["a", "r", "u"] { expect press(app, key) == opened }
+
+    _ = press(app, "{left}{home}u")
+    expect selection(app).starts_with("GEL")
+    quit(app)
+    expect read_file("rulings.txt") is none
+  })
+}
+
+test "a ruling on an answer that can't be saved isn't made" with scenarios {
+  with_sample(() => {
+    app = open()
+    _ = press(app, "{to_entry("19A")}a")
+    saved = read_file("rulings.txt")
+    scenarios.set_disk_fault(:full)
+    shown = press(app, "{to_entry("1A")}{end}\ra")
+    expect shown[0].ends_with("1-Across › GAP") and shown.has("{key_names} Ruling: undecided")
+    expect shown.join(" ")
+      .contains("can't be saved, so it wasn't made. rulings.txt: the disk is full")
+
+    scenarios.set_disk_fault(:ok)
+    expect read_file("rulings.txt") == saved and results().has("Ben Ortiz,0,0,1,yes")
+    retried = press(app, "a")
+    expect retried.has("{key_names} Ruling: accepted") and not retried.join(" ").contains("can't")
     quit(app)
   })
 }

@@ -57,6 +57,17 @@ pub fn count_cell(count: Size, style: Style) {
   ui.label("{count}", style: style, align: :right)
 }
 
+// Names keys as the line of help does.
+pub fn key_names(keys: [(Char, Str)]) {
+  var runs = List<Run>()
+  for (key, help) in keys {
+    runs.push(Run { text: if runs.is_empty() { "{key} " } else { "  {key} " } })
+    runs.push(Run { text: help, style: muted })
+  }
+
+  ui.styled_text(runs)
+}
+
 pub fn ruling_label(ruling: Ruling) {
   ui.label(ruling.name, style: match ruling {
     :undecided => muted

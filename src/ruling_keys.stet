@@ -2,15 +2,38 @@
 import extra/term_ui as ui
 import ./alternative { Alternative }
 import ./app { App }
+import ./looks
 import ./round { Round }
 import ./rulings { Ruling }
 import ./rulings_file
 
-pub fn pressed() -> Ruling? {
-  if ui.is_pressed(:char('a'), help: "accept") { return :accepted }
-  if ui.is_pressed(:char('r'), help: "reject") { return :rejected }
-  if ui.is_pressed(:char('u'), help: "undo") { return :undecided }
+pub fn pressed(is_in_help: Bool) -> Ruling? {
+  help = if is_in_help { ["accept", "reject", "undo"] } else { ["", "", ""] }
+  if ui.is_pressed(:char('a'), help: help[0]) { return :accepted }
+  if ui.is_pressed(:char('r'), help: help[1]) { return :rejected }
+  if ui.is_pressed(:char('u'), help: help[2]) { return :undecided }
   none
+}
+
+// Shows the selected answer's ruling, and lets the judge change it. The keys are named in its row,
+// since the line of help has no room for them on a narrow screen.
+pub fn answer_controls(round: Round, rulings_path: Path?, edit state: App) {
+  answer = state.opened_answer(round)
+  if state.notice is some(notice) { ui.text(notice, style: looks.warning) }
+  ui.row(gap: 1, () => {
+    looks.key_names([('a', "accept"), ('r', "reject"), ('u', "undo")])
+    if state.ruling_on(round, answer) is some(shown) {
+      ui.label("  Ruling:")
+      looks.ruling_label(shown)
+    }
+  })
+
+  ruling = pressed(is_in_help: false) else return
+  if alternative.of_word(round.puzzle, state.entry, answer.word) is some(heard) {
+    rule(round, rulings_path, heard, ruling, edit state)
+  } else if answer.errors.blank > 0 {
+    state.notice = "It has no wrong letter to rule on, and a blank can't be forgiven."
+  }
 }
 
 pub fn rule(
@@ -20,7 +43,6 @@ pub fn rule(
   ruling: Ruling,
   edit state: App,
 ) {
-  state.notice = none
   if ruling is :undecided and state.rulings.on(alternative) is :undecided { return }
 
   path = rulings_path else {
@@ -34,4 +56,6 @@ pub fn rule(
     state.notice = "The ruling can't be saved, so it wasn't made. {problem.message}."
     return
   }
+
+  state.notice = none
 }

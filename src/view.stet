@@ -16,8 +16,8 @@ pub fn show(round_name: Str, round: Round, rulings_path: Path?, edit state: App)
   ui.label(trail(round_name, round, state, state.page), style: looks.heading)
   match state.page {
     :entries => entries_page.show(round, edit state)
-    :answers => answers_page.show(round, edit state)
-    :crossings => crossings_page.show(round, edit state)
+    :answers => answers_page.show(round, rulings_path, edit state)
+    :crossings => crossings_page.show(round, rulings_path, edit state)
     :grid | :roster_grid => grid_page.show(round, edit state)
     :hearings => hearings_page.show(round, rulings_path, edit state)
     :roster => roster_page.show(round, edit state)

@@ -77,6 +77,7 @@ test "opening an entry lists its answers by frequency" {
     "CAP 3 1 · defensible in 2 of 3 undecided",
     "CAT 3 · · correct",
     "COT 1 1 · a word, but a crossing fails undecided",
+    "a accept r reject u undo Ruling: undecided",
     "enter crossings and grids escape back q quit",
   ]
   expect screen_after([down, enter])[5..9] == [
@@ -117,7 +118,7 @@ test "opening an answer shows what it did to the crossing words, and who gave it
     "Bea 1 · defensible: 1A CAP, 3D PEN",
     "Cyd 1 · defensible: 1A CAP, 3D PEN",
     "Abe 2 · 3D PEX isn't in the list",
-    "Ruling: undecided",
+    "a accept r reject u undo Ruling: undecided",
     "enter grid tab crossings escape back q quit",
   ]
 }
@@ -731,7 +732,8 @@ test "no key but a ruling's changes a file" (choices: List<u8>)
   for choice in choices.first_items(20) {
     events = session.active_events()
     event = events[choice % events.size]
-    is_ruling = state.page is :hearings and event is :key(:char('a' | 'r' | 'u'), _)
+    is_ruling =
+      state.page is :hearings | :answers | :crossings and event is :key(:char('a' | 'r' | 'u'), _)
     changes_before = Fs.changes_tried
     session.send_event(event)
     _ = render(round, edit session, edit state, "rulings.txt")
@@ -752,4 +754,37 @@ test "each new page shows its selected row and its keys on any screen" (
 
 test "every new page can be drawn at any size" (columns: u8, rows: u8) {
   _ = frame_after(small_round(), (Int(columns), Int(rows)), ["h", "a", enter, "/", enter, enter])
+}
+
+fn has_notice_after(groups: [Str]) -> Bool {
+  screen_after(groups).any(line => line.contains("has to be named"))
+}
+
+test "why a ruling on an answer wasn't made is shown until the answer or the page changes" {
+  expect has_notice_after([enter, each("a", "r"), each("", up, "u")])
+  expect has_notice_after([enter, enter, "a", each("", down, "\t", "\t{down}", "u")])
+  expect not has_notice_after([
+    enter,
+    "a",
+    each(down, "{down}{up}", click_on_list, enter, "{enter}{left}", "{left}{enter}", "{left}h"),
+  ])
+  expect not has_notice_after([enter, enter, "a", each(left, "{left}{enter}", "{enter}{left}")])
+  expect not has_notice_after(["ha", left, enter])
+}
+
+test "an answer that's only blanks and right letters has no ruling, and the keys say why" {
+  lines = screen_after([down.repeat(4), enter, down, each("", enter), each("a", "r", "u")])
+  expect lines.last_items(3)[..2] == [
+    "It has no wrong letter to rule on, and a blank can't be forgiven.",
+    "a accept r reject u undo",
+  ]
+}
+
+test "a ruling leaves the judge in the same row of either table on an answer's page"
+    with Fs, Disk, FileInfo, FileControl = FakeDisk.new() {
+  round = small_round()
+  (keys, selected) = each((down, "Cyd"), ("\t{down}", "PEX"))
+  var state = App {}, session = ui.Session.new((60, 16), looks.theme)
+  frame = press(round, edit session, edit state, "{enter}{enter}{keys}r")
+  expect frame.text().contains("Ruling: rejected") and ui.highlighted_text(frame).contains(selected)
 }
