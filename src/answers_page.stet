@@ -11,12 +11,12 @@ import ./ruling_keys
 const full_width_beside_words = 69
 
 pub fn show(round: Round, rulings_path: Path?, edit state: App) {
-  looks.short_clue(round, state.entry)
-  ui.label("Solution: {spell(round.puzzle.solution_to(state.entry))}")
-
   row_before = state.answer
-  ui.with_size((width, _) => {
-    ui.panel("Answers given", () => { state.answer = answer_table(round, state, width) })
+  looks.below_clue(round, state.entry, 1 + looks.min_table_rows, () => {
+    ui.label("Solution: {spell(round.puzzle.solution_to(state.entry))}")
+    ui.with_size((width, _) => {
+      ui.panel("Answers given", () => { state.answer = answer_table(round, state, width) })
+    })
   })
 
   if state.answer != row_before { state.notice = none }

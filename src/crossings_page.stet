@@ -4,7 +4,9 @@ import ./app { App }
 import ./crossings { Crossing }
 import ./grid { spell }
 import ./keys
-import ./looks { count_cell, grids_text, number_column, word_column }
+import ./looks {
+  count_cell, grids_text, min_table_rows, number_column, rows_around_table, word_column,
+}
 import ./puzzle { EntryId }
 import ./round { Answer, Round }
 import ./ruling_keys
@@ -12,26 +14,21 @@ import ./ruling_keys
 // More crossings than this are scrolled, to leave room for the grids.
 const max_crossing_rows = 8
 
-// A table's borders and its headings.
-const rows_around_table = 3
-
 pub fn show(round: Round, rulings_path: Path?, edit state: App) {
   answer = state.opened_answer(round)
-  looks.short_clue(round, state.entry)
-  word = spell(answer.word)
-  givers = grids_text(answer.attempts.size)
-  if answer.errors.is_perfect() {
-    ui.label("{word} is correct, and is in {givers}.")
-  } else {
-    ui.label("{word} for {spell(round.puzzle.solution_to(state.entry))}, in {givers}.")
-  }
-
   rows = crossings.of_answer(round, state.entry, answer)
-  ui.with_size((_, height) => {
-    // On a short screen, the two tables share what room there is.
-    max_rows = (height / 2 - rows_around_table).clamp(1, max_crossing_rows)
-    crossing_table(round, rows, max_rows, edit state.crossing_row)
-    grid_table(round, state.entry, answer, edit state.attempt)
+  looks.below_clue(round, state.entry, 1 + 2 * min_table_rows, () => {
+    answer_label(round, state.entry, answer)
+    ui.with_size((_, height) => {
+      // On a short screen, the two tables share what room there is. If a long message leaves too
+      // little for both, the grids come first.
+      max_rows = (height / 2 - rows_around_table).clamp(1, max_crossing_rows)
+      ui.column(height: :at_most(max(height - min_table_rows, 0)), () => {
+        crossing_table(round, rows, max_rows, edit state.crossing_row)
+      })
+
+      grid_table(round, state.entry, answer, edit state.attempt)
+    })
   })
 
   ruling_keys.answer_controls(round, rulings_path, edit state)
@@ -43,6 +40,16 @@ pub fn show(round: Round, rulings_path: Path?, edit state: App) {
   // Tab would move the focus anyway, but this puts it in the line of help.
   other_table = if is_on_grids { "crossings" } else { "grids" }
   if not rows.is_empty() and ui.is_pressed(:tab, help: other_table) { ui.focus(other_table) }
+}
+
+fn answer_label(round: Round, id: EntryId, answer: Answer) {
+  word = spell(answer.word)
+  givers = grids_text(answer.attempts.size)
+  if answer.errors.is_perfect() {
+    ui.label("{word} is correct, and is in {givers}.")
+  } else {
+    ui.label("{word} for {spell(round.puzzle.solution_to(id))}, in {givers}.")
+  }
 }
 
 fn crossing_table(round: Round, rows: [Crossing], max_rows: Size, edit selected: Size) {

@@ -454,6 +454,23 @@ test "the keys do nothing to the correct answer, and nor does u to an undecided 
   })
 }
 
+test "no answer is ruled on unless a rulings file is named, as a small screen says" with scenarios {
+  with_sample(() => {
+    app = open("round words.txt")
+    app.resize(60, 16)
+    message = "To make a ruling, a rulings file has to be named after the word list."
+    expect press(app, "{to_entry("19A")}a").join(" ").contains(message)
+    expect selection(app) == "GEL 6 1 · defensible in 5 of 6 undecided"
+    expect not press(app, down).join(" ").contains("has to be named")
+
+    shown = press(app, "{home}\ra")
+    expect shown.join(" ").contains("{message} {key_names} Ruling: undecided")
+    expect selection(app).starts_with("Ben Ortiz")
+    expect not press(app, "{left}{left}h").join(" ").contains("has to be named")
+    quit(app)
+  })
+}
+
 test "a ruling on an answer that can't be saved isn't made" with scenarios {
   with_sample(() => {
     app = open()

@@ -20,6 +20,10 @@ pub const defensible = Style { color: :green, bold: true }
 // The usual theme underlines a selected row that hasn't the focus, which hides its wrong letters.
 pub const theme = ui.Theme { inactive_selection: Style { bold: true } }
 
+// A table's borders and its headings.
+pub const rows_around_table = 3
+pub const min_table_rows = rows_around_table + 1
+
 pub fn number_column(title: Str) -> ui.TableColumn {
   ui.TableColumn { title, width: :fit, align: :right }
 }
@@ -33,8 +37,13 @@ pub fn clue(round: Round, id: EntryId) {
 // A longer clue is cut where it's above a table. It can be read whole beside a grid.
 const max_clue_rows = 4
 
-pub fn short_clue(round: Round, id: EntryId) {
-  ui.column(height: :at_most(max_clue_rows), () => clue(round, id))
+// Draws a clue above the rest of a page, and cuts it further if that would have too few rows.
+pub fn below_clue(round: Round, id: EntryId, rows_needed: Size, rest: fn()) {
+  ui.with_size((_, height) => {
+    clue_rows = (height - rows_needed).clamp(0, max_clue_rows)
+    ui.column(height: :at_most(clue_rows), () => clue(round, id))
+    rest()
+  })
 }
 
 // Draws a word so that its wrong letters stand out, even on a terminal with no colors.

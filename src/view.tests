@@ -788,3 +788,39 @@ test "a ruling leaves the judge in the same row of either table on an answer's p
   frame = press(round, edit session, edit state, "{enter}{enter}{keys}r")
   expect frame.text().contains("Ruling: rejected") and ui.highlighted_text(frame).contains(selected)
 }
+
+type NameLength = Int where 1 <= it <= 200
+
+test "a failed ruling leaves room for the selected row, its ruling, the reason and the keys" (
+  columns: ScreenColumns,
+  rows: ScreenRows,
+  clue_length: u8,
+  name_length: NameLength,
+) {
+  check_failed_ruling((columns, rows), clue_length, name_length)
+}
+
+test "a failed ruling fits the smallest screen, with a long clue and a long file name" {
+  check_failed_ruling((60, 16), 100, each(1, 50, 100, 150, 200))
+}
+
+fn check_failed_ruling(size: (Int, Int), clue_length: Int, name_length: Int) {
+  base = round_with(awkward_grids)
+  clues = List.filled(base.clues.size, "and so on ".repeat(clue_length))
+  round = Round.new(base.puzzle, clues, base.contestants, base.words)
+  name = "r".repeat(name_length)
+  var disk = FakeDisk.new()
+  disk.files[name] = []
+  with Fs, Disk, FileInfo, FileControl = take disk {
+    for (keys, selected) in [("sss\ra", "PPP 4"), ("sss\r\r{down}a", "No.1 6")] {
+      var state = App {}, session = ui.Session.new(size, looks.theme)
+      session.send_keys(keys)
+      frame = render(round, edit session, edit state, "./{name}")
+      lines = lines_of(frame)
+      expect ui.highlighted_text(frame).words().list().join(" ").contains(selected)
+      expect lines[..lines.size - 2].join(" ").ends_with("it isn't a rulings file.")
+      expect lines[lines.size - 2] == "a accept r reject u undo Ruling: undecided"
+      expect frame.text().contains("q quit")
+    }
+  }
+}
