@@ -270,6 +270,18 @@ test "judges who share a rulings file keep each other's rulings" with scenarios 
   })
 }
 
+test "judges who rule on different pages at once keep each other's rulings" with scenarios {
+  with_sample(() => {
+    apps = [open(), open(), open()]
+    apps[0].type_text("{to_entry("19A")}a")
+    apps[1].type_text("{to_entry("1A")}\ra")
+    apps[2].type_text("h{down}a")
+    wait(1s)
+    expect results().has("Edith Marsh,0,0,2,yes") and results().has("Greta Lund,0,0,1,yes")
+    for app in apps { quit(app) }
+  })
+}
+
 test "a kill, a power cut or a bad disk loses no ruling that was shown" with scenarios {
   with_sample(() => {
     rule("a")

@@ -207,8 +207,9 @@ pub fn word_list(grids: [Text]) -> List<Text> {
   grids.flat_map(grid => clues.map(clue => clue.word(grid))).filter(word => is_listed(word))
 }
 
-pub fn alternatives(grids: [Text]) -> List<Text> {
-  Set.of(grids.flat_map(grid => changed_squares(grid).map(at => alternative_at(grid, at))))
+pub fn alternatives(grids: [Text], rulings: Map<Text, Text>) -> List<Text> {
+  found = grids.flat_map(grid => changed_squares(grid).map(at => alternative_at(grid, at)))
+  Set.of(found + rulings.keys().filter(each => rulings[each] != "undecided"))
     .keys()
     .sorted()
     .sorted_by(each => changed_squares(each).map(at => "{at}").join(""))
@@ -218,7 +219,7 @@ pub fn alternatives(grids: [Text]) -> List<Text> {
 
 // `rulings` has a word for each alternative that was ruled on.
 pub fn hearing_rows(grids: [Text], rulings: Map<Text, Text>) -> List<Text> {
-  alternatives(grids).map(each => {
+  alternatives(grids, rulings).map(each => {
     words = changed_clues(each).map(clue => "{clue.label} {clue.word(each)}").join(", ")
     listed = yes_or_no(is_all_listed(each, word_list(grids)))
     "{words} {listed} {grids.count(grid => has(grid, each))} {rulings.get(each) else "undecided"}"

@@ -658,7 +658,7 @@ test "n and p step through the list of contestants that a grid came from, and st
 
 // Makes each ruling by its key, on the alternative in that row, and then reads the new pages.
 fn check_rulings(grids: [Text], steps: [(u8, Ruling)]) {
-  (round, alternatives) = (round_with(grids), model.alternatives(grids))
+  (round, alternatives) = (round_with(grids), model.alternatives(grids, Map()))
   var keys = "sssh", made = Map<Text, Text>()
   for (choice, ruling) in if alternatives.is_empty() { [] } else { steps } {
     row = choice % alternatives.size
@@ -666,10 +666,15 @@ fn check_rulings(grids: [Text], steps: [(u8, Ruling)]) {
     made[alternatives[row]] = ruling.name
   }
 
+  check_ruled_pages(grids, round, keys, made)
+}
+
+// The keys have to sort the entries by number, make these rulings, and end on the hearings page.
+fn check_ruled_pages(grids: [Text], round: Round, keys: Str, made: Map<Text, Text>) {
   var state = App {}, session = ui.Session.new(tall_screen, looks.theme)
   expect table_in(press(round, edit session, edit state, keys), "Hearings")
     == model.hearing_rows(grids, made)
-  for row, each in alternatives {
+  for row, each in model.alternatives(grids, made) {
     holders = press(round, edit session, edit state, "{home}{down.repeat(row)}{enter}")
     expect table_in(holders, "Contestants") == model.contestant_rows(grids, made, each)
     _ = press(round, edit session, edit state, left)
@@ -717,11 +722,64 @@ test "after any rulings, the new pages and the results have a plain model's figu
   check_rulings(field.map(slips => grid_with(slips)), steps)
 }
 
+// A ruling on the answer that one grid has for one entry.
+data AnswerStep { entry: u8, giver: u8, is_on_own_page: Bool, ruling: Ruling }
+type AnswerSteps = List<AnswerStep> where it.size <= 12
+
+fn check_answer_rulings(grids: [Text], steps: [AnswerStep]) {
+  var keys = "sss", made = Map<Text, Text>()
+  for step in steps {
+    clue_row = step.entry % model.clues.size
+    clue = model.clues[clue_row]
+    word = clue.word(grids[step.giver % grids.size])
+    row = model.answers(grids, clue).find(word) else panic("its answer is listed")
+    keys += "{to_entry(clue_row)}{home}{down.repeat(row)}"
+    if step.is_on_own_page { keys += enter }
+    keys += step.ruling.name[..1]
+    if model.ruling_on(clue, word, made) is not none {
+      made[model.alone(clue, word)] = step.ruling.name
+    }
+  }
+
+  check_ruled_pages(grids, round_with(grids), "{keys}{left}{left}h", made)
+}
+
+test "after any rulings on answers, the pages and the results have a plain model's figures" (
+  field: Field,
+  steps: AnswerSteps,
+) with Fs, Disk, FileInfo, FileControl = FakeDisk.new() {
+  set_time_limit(120s)
+  check_answer_rulings(field.map(slips => grid_with(slips)), steps)
+}
+
+test "two accepted answers that cross, and one with a blank, have the model's figures"
+    with Fs, Disk, FileInfo, FileControl = FakeDisk.new() {
+  // CAP and BEX together make PEX, which nobody accepted. P_T leaves its writer a blank.
+  check_answer_rulings(
+    ["CAPAREBEX", "P_TAREBEN"],
+    [
+      AnswerStep { entry: 0, giver: 0, is_on_own_page: false, ruling: :accepted },
+      AnswerStep { entry: 2, giver: 0, is_on_own_page: true, ruling: :accepted },
+      AnswerStep { entry: 0, giver: 1, is_on_own_page: true, ruling: :accepted },
+    ],
+  )
+}
+
 test "every choice among overlapping alternatives has the model's figures"
     with Fs, Disk, FileInfo, FileControl = FakeDisk.new() {
   set_time_limit(120s)
   grids: List<Text> = ["PATAREBEN", "CAPAREBEN", "CATAREBEX", "CAPAREBEX", "PAPAREBEX", "PAPA_EBEN"]
   check_rulings(grids, List.filled_by(6, row => (u8(row), each(Ruling.accepted, Ruling.rejected))))
+}
+
+test "a ruling changes nothing else on an answer's page"
+    with Fs, Disk, FileInfo, FileControl = FakeDisk.new() {
+  round = small_round()
+  var state = App {}, session = ui.Session.new((80, 24), looks.theme)
+  before = press(round, edit session, edit state, "{enter}{enter}").text()
+  ruling = each(Ruling.accepted, Ruling.rejected)
+  expect press(round, edit session, edit state, ruling.name[..1]).text()
+    == before.replace("undecided", ruling.name)
 }
 
 test "no key but a ruling's changes a file" (choices: List<u8>)

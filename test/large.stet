@@ -1,8 +1,8 @@
 // Browses a round that's larger than a real tournament's: 2,000 grids of 21 by 21, and a list of
 // 500,000 words. A quarter of the grids are perfect, a quarter are noise and a quarter are empty.
 // The rest are a wholly different fill of listed words, which is the slowest kind to judge.
-// It accepts that fill and some of the noise, and lists the contestants. Then it checks that the
-// same list is refused as CSV.
+// It rejects an answer, accepts that fill and some of the noise, and lists the contestants. Then it
+// checks that the same list is refused as CSV.
 import exec
 import io
 import random
@@ -63,7 +63,10 @@ fn check_refusal(csv: Str) {
 fn check_rulings(edit running: Browser, white: Int) {
   (quarter, noise_count) = (grid_count / 4, 20)
   accepted = quarter + noise_count
-  running.press("\x7f\x7f\x7fh", "Hearings: {quarter + 1} alternatives")
+  running.press("\x7fr", "Ruling: rejected")
+  running.press("\x7f\x7fh", "Hearings: {quarter + 2} alternatives")
+  running.press("\x7f\ru", "Ruling: undecided")
+  running.press("\x7fh", "Hearings: {quarter + 1} alternatives")
   running.press("a\r", "{quarter} of {quarter}")
   running.press(
     "\x7f{"\x1b[Ba".repeat(noise_count)}\x7fc",
