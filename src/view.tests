@@ -819,14 +819,27 @@ fn has_notice_after(groups: [Str]) -> Bool {
 }
 
 test "why a ruling on an answer wasn't made is shown until the answer or the page changes" {
-  expect has_notice_after([enter, each("a", "r"), each("", up, "u")])
-  expect has_notice_after([enter, enter, "a", each("", down, "\t", "\t{down}", "u")])
-  expect not has_notice_after([
+  for keys in ["a", "r", "a{up}", "r{up}", "au", "ru"] { expect has_notice_after([enter, keys]) }
+  for keys in ["", down, "\t", "\t{down}", "u"] {
+    expect has_notice_after([enter, enter, "a", keys])
+  }
+
+  for keys in [
+    down,
+    "{down}{up}",
+    click_on_list,
     enter,
-    "a",
-    each(down, "{down}{up}", click_on_list, enter, "{enter}{left}", "{left}{enter}", "{left}h"),
-  ])
-  expect not has_notice_after([enter, enter, "a", each(left, "{left}{enter}", "{enter}{left}")])
+    "{enter}{left}",
+    "{left}{enter}",
+    "{left}h",
+  ] {
+    expect not has_notice_after([enter, "a", keys])
+  }
+
+  for keys in [left, "{left}{enter}", "{enter}{left}"] {
+    expect not has_notice_after([enter, enter, "a", keys])
+  }
+
   expect not has_notice_after(["ha", left, enter])
 }
 
