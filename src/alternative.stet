@@ -1,8 +1,8 @@
 // An alternative apart from any one grid: the wrong letters that are tied together, and their
 // squares.
 import ./grid { Grid, Square, spell }
-import ./marking { mark }
-import ./puzzle { EntryId, Puzzle }
+import ./marking { is_wrong_letter, mark }
+import ./puzzle { EntryId, Puzzle, written_in }
 import ./verdict { changed_entries }
 
 pub data Letter { position: Size, char: Char }
@@ -46,6 +46,26 @@ fn wrong_letters_in(puzzle: Puzzle, grid: Grid, id: EntryId) -> List<Letter> {
 // Returns what this word alone changes in the solution, or none if it has no wrong letter. Its
 // blanks are left out, since they can't be forgiven.
 pub fn of_word(puzzle: Puzzle, id: EntryId, word: [Square]) -> Alternative? {
+  require id < puzzle.entries.size, word.size == puzzle.entries[id].positions.size
+
+  // **A ruling on an answer is on all of its wrong letters, and on nothing else.**
+  claim every index, position in puzzle.entries[id].positions {
+    if is_wrong_letter(puzzle.solution.squares[position], word[index]) {
+      result is some(heard) and covers(heard, position)
+    }
+  }
+
+  claim if result is some(heard) {
+    every letter in heard.letters { is_wrong_in(puzzle, id, word, letter) }
+  }
+
+  // **Nobody who wrote the answer is left out of its ruling,** whatever else they got wrong.
+  claim if result is some(heard) {
+    every grid: Grid {
+      if written_in(puzzle.entries[id], grid) == word { has_letters(grid, heard) }
+    }
+  }
+
   var letters = List<Letter>()
   for index, position in puzzle.entries[id].positions {
     square = word[index]
@@ -95,6 +115,15 @@ pub fn Alternative.title(self, puzzle: Puzzle) -> Text {
 // Sorts alternatives by their squares in reading order, and then by their letters.
 pub fn Alternative.reading_order(self) -> (List<Size>, List<Char>) {
   (@letters.map(letter => letter.position), @letters.map(letter => letter.char))
+}
+
+// Whether the word has this letter in this square of its entry, and the solution has another.
+spec fn is_wrong_in(puzzle: Puzzle, id: EntryId, word: [Square], letter: Letter) -> Bool {
+  id < puzzle.entries.size
+    and puzzle.solution.squares.get(letter.position) != :letter(letter.char)
+    and any index, position in puzzle.entries[id].positions {
+      position == letter.position and word.get(index) == :letter(letter.char)
+    }
 }
 
 pub spec fn has_letters(grid: Grid, alternative: Alternative) -> Bool {
