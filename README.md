@@ -10,7 +10,7 @@ rulings on those, and gives the scorers the result.
     tmp/main sample/round sample/words.txt tmp/rulings.txt --results
 
 In the sample, press Enter three times. That opens 19-Across, then GEL, which six contestants wrote
-for GEM, and then the first of their grids. Or press `h` and then `a` to accept GEL, which the last
+for GEM, and then the first of their grids. Or press Enter and then `a` to accept GEL, which the last
 command needs, since it refuses a rulings file that doesn't exist yet.
 
 ## Keys
@@ -23,7 +23,7 @@ command needs, since it refuses a rulings file that doesn't exist yet.
 | d | List only the entries that have a defensible answer |
 | s | Sort by missed, by wrong, by blank or by number |
 | h | On the first page, list the alternatives |
-| a, r, u | Accept the selected alternative, reject it, or make it undecided |
+| a, r, u | Accept the selected answer or alternative, reject it, or make it undecided |
 | c | On the first page, list the contestants |
 | Tab | Move to the crossing words on an answer's page, to the clue and verdict on a grid's, or to a long alternative's words |
 | n, p | Show the next or the previous grid in the list that this one came from |
@@ -50,6 +50,17 @@ An accepted alternative's squares are *forgiven* in each grid that has it. Two t
 may make nonsense together, so a grid's accepted alternatives are taken with the most squares first, ties
 in reading order, and one that shares an entry with one already taken is passed over. A rejection forgives
 nothing, and cancels no other ruling.
+
+**So accepting an alternative can cost a contestant a forgiven square.** One of three squares is taken first,
+and may displace two of two squares each, which leaves three forgiven where there were four.
+
+You can also rule on an answer, in its entry's list or on its own page. The ruling is on the alternative that
+the answer's wrong letters make by themselves, whatever else its writers got wrong. So GEL for 19-Across and
+ELL for 15-Down share the ruling on `19A GEL, 15D ELL`. If `h` has no such row, it's listed while it has a
+ruling. The correct answer has no ruling.
+- The rule for overlaps still applies. In the sample, Farid Aziz wrote both NIX and GEL, which make EXL.
+  Accepting both forgives one of his squares, and accepting EXL forgives the two.
+- A blank is never forgiven. G_L shares GEL's ruling, and G_M can't have one.
 
 The lists of contestants and `--results` give the figures after the rulings: the wrong squares that remain,
 the blanks, the forgiven squares, and whether the grid is *perfect*, with nothing wrong or blank left. All
@@ -138,6 +149,9 @@ handed to the screens. They're about calls that return, so they don't rule out a
 - **Hearings.** Each alternative that has a ruling, or was found in a grid, is listed once, with the true
   number of grids that have it. Listed ones come first, and then those that most grids have. Finding a
   grid's alternatives, the words that they make, and the order of ties are only tested.
+- **Ruling on an answer.** The alternative that's worked out for an answer has all of its wrong letters and
+  nothing else, and every grid with that answer has it. That the keys rule on the selected answer's, and that
+  the pages show the same ruling as the hearings, are only tested.
 - **Saving.** A save reports success only if the update of the named file succeeded. What it writes, and
   that the screen then shows the same, are only tested.
 
@@ -157,4 +171,4 @@ lets the program read only what you name, and change only the rulings file.
   the wording of verdicts, the colors, and the entries that are listed beside a grid. Each page's tables
   are compared with a plain model (src/model.tests) on generated rounds of one 3 by 3 puzzle.
 - Size and speed. A script browses 2,000 grids of 21 by 21 with a list of 500,000 words, which load in
-  a few seconds, rules on some of their alternatives, and checks that the same list is refused as CSV.
+  a few seconds, rules on an answer and on some alternatives, and checks that the same list is refused as CSV.
