@@ -871,8 +871,8 @@ test "a failed ruling leaves room for the selected row, its ruling, the reason a
   check_failed_ruling((columns, rows), clue_length, name_length)
 }
 
-test "a failed ruling fits the smallest screen, with a long clue and a long file name" {
-  check_failed_ruling((60, 16), 100, each(1, 50, 100, 150, 200))
+test "a failed ruling fits the smallest screen, however long the clue and the file's name" {
+  check_failed_ruling((60, 16), each(0, 100), each(1, 50, 100, 150, 200))
 }
 
 fn check_failed_ruling(size: (Int, Int), clue_length: Int, name_length: Int) {
@@ -883,7 +883,11 @@ fn check_failed_ruling(size: (Int, Int), clue_length: Int, name_length: Int) {
   var disk = FakeDisk.new()
   disk.files[name] = []
   with Fs, Disk, FileInfo, FileControl = take disk {
-    for (keys, selected) in [("sss\ra", "PPP 4"), ("sss\r\r{down}a", "No.1 6")] {
+    for (keys, selected) in [
+      ("sss\ra", "PPP 4"),
+      ("sss\r\r{down}a", "No.1 6"),
+      ("sss\r\r{end}a", "No.3 6"),
+    ] {
       var state = App {}, session = ui.Session.new(size, looks.theme)
       session.send_keys(keys)
       frame = render(round, edit session, edit state, "./{name}")
