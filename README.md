@@ -110,18 +110,18 @@ end in one, as in `Apollo 13;`.
 there a warning for a format whose lines aren't doubtful, such as `50 gel`.
 
 ## What's proved
-The proofs begin with the squares that were read from the files, and end with the figures that are
-handed to the screens. They're about calls that return, so they don't rule out a panic.
+The proofs begin with the squares and the rulings that were read from the files, and end with the figures
+that are handed to the screens and the CSV. They don't rule out a crash.
 
 - **Numbering.** The entries are just the whole runs of two or more white squares, each with the
   number that it would have in print, and they're in the order of the clues.
 - **Loading.** The check on a grid passes exactly when it has the solution's size and black squares. A
-  round that loads has only such grids, and one contestant for each name in the listed folder that
-  doesn't begin with a dot. That this folder is grids/, and that a sound round does load, are only tested.
+  round that loads has only such grids, and one contestant for each file in their folder, apart from names
+  that begin with a dot. That the folder is grids/, and that a sound round does load, are only tested.
 - **Squares.** A contestant's count of wrong squares is the number of squares in which they wrote a
   letter that isn't the solution's, so each counts once. Their blanks are counted apart from those. The
-  same goes for an answer's squares, and for the round's totals. The perfect grids are those that equal
-  the solution.
+  same goes for an answer's squares, and for the round's totals. The first page counts as perfect just
+  the grids that equal the solution.
 - **The word list.** A word is listed exactly when some line of the list gives just its letters, so one
   with a blank never is. A list is refused for its format exactly when more than half of the lines that
   give a word are doubtful, and never if each of them has a semicolon. Where a line ends, which letters it
@@ -143,17 +143,20 @@ handed to the screens. They're about calls that return, so they don't rule out a
   forgiven. An accepted one is passed over only for one that shares an entry with it and has at least as
   many squares. Which of two equal ones is taken is only tested.
 - **Results.** A contestant's remaining and forgiven squares add up to those that they got wrong, and their
-  blanks are as written. A grid is perfect only if each entry has the solution's word or an accepted
-  alternative's. A list of contestants has everyone, or just those who have its alternative, each once and
-  with their own figures. Its totals, its filter and the CSV are only tested.
-- **Hearings.** Each alternative that has a ruling, or was found in a grid, is listed once, with the true
-  number of grids that have it. Listed ones come first, and then those that most grids have. Finding a
-  grid's alternatives, the words that they make, and the order of ties are only tested.
-- **Ruling on an answer.** The alternative that's worked out for an answer has all of its wrong letters and
-  nothing else, and every grid with that answer has it. That the keys rule on the selected answer's, and that
-  the pages show the same ruling as the hearings, are only tested.
-- **Saving.** A save reports success only if the update of the named file succeeded. What it writes, and
-  that the screen then shows the same, are only tested.
+  blanks are as written. After the rulings, a grid is called perfect only if each entry has the solution's
+  word or an accepted alternative's. That every grid with nothing wrong or blank left is called perfect is
+  only tested.
+- **Lists of contestants.** A list has everyone, or just those who have its alternative, each once and with
+  their own figures. Its totals, its filter and the CSV are only tested.
+- **Hearings.** Each alternative that has a ruling, or was found in a grid, has one row, with the true number
+  of grids that have it. Those whose words are all in the word list come first, and then those that most
+  grids have. Finding a grid's alternatives, the words that they make, the order of ties, and that there
+  are no other rows, are only tested.
+- **Ruling on an answer.** An answer's alternative is all of its wrong letters and nothing else, and every
+  grid with that answer has it. The rule for overlaps then decides whether it's forgiven there. That the keys
+  rule on the selected answer, and that the pages show the same ruling as the hearings, are only tested.
+- **Saving.** A ruling is reported as saved only if the file was updated without an error. What's written,
+  and that the screen then shows the same, are only tested.
 
 The compiler checks that files are changed only by the function that makes or undoes a ruling. The runtime
 lets the program read only what you name, and change only the rulings file.
@@ -166,7 +169,8 @@ lets the program read only what you name, and change only the rulings file.
 - The order of names.
 - The rulings file: that rulings read back as they were, that a damaged file or another solution's is
   refused, and that no ruling that was shown is lost to a full or failing disk, a kill, a power cut or
-  another judge who shares the file. The disk in those tests is simulated.
+  another judge who shares the file. The disk in those tests is simulated. Rulings can still be lost, with
+  no warning, if an older copy replaces the file, or if a shared one is deleted.
 - The keys, and all that's drawn. That includes which figure goes in which column, the Listed column,
   the wording of verdicts, the colors, and the entries that are listed beside a grid. Each page's tables
   are compared with a plain model (src/model.tests) on generated rounds of one 3 by 3 puzzle.
