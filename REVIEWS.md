@@ -42,3 +42,64 @@ Each of these was seen, and could hurt a user, but follows README.md or NOTES.md
 
 Smaller things: names are sorted with their `.txt`, so Ann comes after Ann Lee and Ann-Marie. And at 60
 columns, a word of 21 letters is cut in the table of crossing words, which can hide its wrong letter.
+
+## 2027-01-07, a second review, at 98cebaf
+**One bug found.** It needs two judges and a disk error at the same moment.
+
+### Bug: one judge's failed save erases a ruling that another judge was shown as saved
+**Input.** Two judges share a rulings file, and both accept GEL while the first one's disk is slow to report
+an error. In two terminals, with no tmp/r.txt yet:
+
+    strace -f -o /dev/null -e inject=fsync:error=EIO:delay_enter=3s:when=2 \
+      tmp/main sample/round sample/words.txt tmp/r.txt
+    tmp/main sample/round sample/words.txt tmp/r.txt
+
+The first command has one sync fail after three seconds, and the second judge's disk is sound. Press Enter in
+both, to open 19-Across. Press `a` in the first, and within three seconds press `a` in the second. Wait for
+the first one's message, and then run `--results` on that file.
+
+**The right answer.** The second judge's screen shows GEL as accepted, so the file has to keep
+`accepted 19A GEL, 15D ELL`, with Ben Ortiz at `0,0,1,yes` and six perfect grids. Rule 11 in NOTES.md is that
+"a ruling that's shown as made is saved", and README.md lists as tested that no ruling that was shown is lost
+to a failing disk or to another judge who shares the file.
+
+**What it did.** The file had the ruling after the second judge's key, and had lost it once the first judge was
+told "The ruling can't be saved, so it wasn't made". The second screen still said accepted, with no warning.
+`--results` gave `Ben Ortiz,1,0,0,no`, and three perfect grids. At the second judge's next ruling, GEL went back
+to undecided on their screen, again with no warning. It happened in all six tries, with and without an earlier
+ruling in the file. When the second judge accepted a different alternative, that ruling was kept.
+
+### What else was tried
+All of it was on the built program, where the first review hadn't looked.
+- Saves that fail at the write, at either sync or at the rename: a full disk, a quota, denied access and disk
+  errors, all injected by strace, and a real limit on a file's size. Also SIGKILL at each of those steps, and
+  SIGTERM, SIGHUP and Ctrl-C during a save. With one judge, no earlier ruling was lost without a warning.
+- Five programs making 61 changes each to one file at once, and one judge stalled for eight seconds in a save.
+- A rulings file with another owner and group, which a save keeps. This was as root, so real refusals for
+  lack of permission weren't tried.
+- Operands that are missing, pipes, devices or folders, and results printed to a full or closed output.
+- Ctrl-Z, NO_COLOR, the mouse wheel, function and keypad keys, terminal replies, and punctuation in a filter.
+- Grids and clues that are cut short or doubled, or have CR, CR LF or a byte-order mark, and a round in grids/.
+- 5,000 rulings on 2,000 grids of 21 by 21. `--results` took 0.4 s, and no key took longer.
+
+### For the owner to decide
+These follow README.md or NOTES.md, but could hurt a user. The numbers go on from the first review's.
+
+8. **Leaving out the word list gives the scorers figures with no rulings.** Accept GEL, and run
+   `tmp/main sample/round tmp/r.txt --results`. It's an easy slip, since the results don't depend on the word
+   list. The rulings file is taken for one, and the program prints three perfect grids in place of six, with no
+   warning and exit code 0. Without `--results`, the round opens with nothing defensible. Should a rulings file
+   be refused as a word list?
+9. **`u` clears the warning that the file may have a ruling, and leaves the ruling there.** Run under strace
+   with `-e inject=fsync:error=EIO:when=2..3`, and press `h` and `a`. The screen warns that the file may have
+   the ruling all the same. Press `u` to be rid of it. The warning goes and every row is undecided, but the file
+   has GEL accepted, and `--results` calls Ben Ortiz perfect. This is like 2, but needs only one judge.
+10. **Two judges who share the file by a hard link are parted at the first save.** After `ln r.txt r2.txt`, a
+    ruling in one never reaches the other, and neither judge is told.
+11. **A letter from another alphabet is a wrong square that looks right.** A perfect grid that's typed with a
+    Cyrillic А for each A has five wrong squares, and there's no warning.
+
+Smaller things: if the window shrinks from 80 columns to 60 in a list of answers, the headings are shortened
+but their columns stay wide, so GEL's verdict is cut to "defensible i…" until the list is opened again. At 60
+columns, the first page's title is "most of…" for both the wrong and the blank order, and a large round's total
+of blanks can be cut. Alt-a on an answer's page goes back and then accepts that answer.
