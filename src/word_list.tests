@@ -1,6 +1,8 @@
 import ./fixture
 import ./grid { Grid }
 import ./load
+import ./rulings { Rulings }
+import ./rulings_text
 
 with Fs, Disk, FileInfo, FileControl = fixture.disk_with_round()
 
@@ -168,4 +170,29 @@ test "whatever parts words from their scores, the list has those words or is ref
       expect spellings.has("CAP") and spellings.has("PEN")
     }
   }
+}
+
+// The first line of the file that the program writes.
+fn rulings_heading() -> Text {
+  rulings_text.format(fixture.small_puzzle(), Rulings.new()).cut('\n').0
+}
+
+// The rest may be any bytes, since a rulings file that's damaged is no more a word list.
+test "a list that begins with a rulings file's heading is refused as one, whatever follows" (
+  indent: Padding,
+  trailer: Padding,
+  rest: (Break, List<Line>, List<u8>)?,
+) {
+  var contents = "{indent.text}{rulings_heading()}{trailer.text}".into_bytes()
+  if rest is some((end, lines, junk)) { contents += concat([end.text, text_of(lines), junk]) }
+  Fs.files["words.txt"] = contents
+  expect load.read_round("final", "words.txt") fails load.Refusal {
+    lines: ["words.txt: it's a rulings file, and the word list comes first"],
+  }
+}
+
+test "no other list is refused for having that heading, or a part of it" {
+  heading = rulings_heading()
+  start = each<Text>("cat\n{heading}", "\n{heading}", "# {heading}", "{heading};", heading[..7])
+  expect outcome_of("{start}\ndog") is :loaded(spellings) and spellings.has("DOG")
 }
