@@ -14,8 +14,9 @@
 5. Under each clue, every contestant is counted once, for the answer that they wrote.
 6. No grid is left out or guessed at: if a file doesn't fit the puzzle, the judges are told.
 7. Browsing never changes a file. Only making or undoing a ruling does, and only the rulings file.
-8. A word list in which most lines are doubtful, as README.md defines that, never opens a round. No other
-   list is refused for its format, and each of its lines is read the same way, doubtful or not.
+8. A word list in which most lines are doubtful, as README.md defines that, never opens a round, and nor
+   does one whose first line is a rulings file's heading. No other list is refused for its format, and each
+   of its lines is read the same way, doubtful or not.
 9. Only a wrong letter is forgiven, once, and only by an accepted alternative. A contestant's remaining and
    forgiven squares add up to those that they got wrong.
 10. A grid is perfect only if each entry has the solution's word or an accepted alternative's.

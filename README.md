@@ -86,6 +86,9 @@ If a file doesn't fit the puzzle, the program says what's wrong with it, and exi
 for a rulings file that's damaged or was made for another solution, which is left alone. Changing the clues,
 the word list or the grids loses no ruling. Each is saved as it's made, and one that can't be saved isn't made.
 
+A word list whose first line is a rulings file's heading is refused too, whatever follows that line, so leaving
+out the word list can't give results with no rulings.
+
 A square holds one character. To transcribe a rebus, choose a digit that the puzzle doesn't use, and write
 it for that square in the solution, in each grid that has the rebus right, and in the list's words. If 1
 stands for HEART, then SWEETHEART is `SWEET1`. Where a contestant wrote something else there, use another
@@ -123,9 +126,10 @@ that are handed to the screens and the CSV. They don't rule out a crash.
   same goes for an answer's squares, and for the round's totals. The first page counts as perfect just
   the grids that equal the solution.
 - **The word list.** A word is listed exactly when some line of the list gives just its letters, so one
-  with a blank never is. A list is refused for its format exactly when more than half of the lines that
-  give a word are doubtful, and never if each of them has a semicolon. Where a line ends, which letters it
-  gives, whether it's doubtful, and what the refusal says, are only tested.
+  with a blank never is. Unless it begins as a rulings file does, a list is refused for its format exactly
+  when more than half of the lines that give a word are doubtful, and never if each of them has a semicolon.
+  Refusing a rulings file, where a line ends, which letters it gives, whether it's doubtful, and what the
+  refusal says, are only tested.
 - **Verdicts.** An alternative is called defensible exactly when every entry that it changes is listed.
   The verdict names just those entries, or else one of them that isn't listed.
 - **Answers.** Each word that was written in an entry is one answer, and the most frequent comes first.

@@ -24,15 +24,22 @@ pub fn read_round(folder: Path, word_file: Path) -> Round {
   puzzle = parse_file("{folder}/solution.txt", text => Puzzle.new(Grid.parse(text)))
   entry_clues = parse_file("{folder}/clues.txt", text => clues.parse(text, puzzle.entries))
   contestants = read_contestants("{folder}/grids", puzzle.solution)
-  words = parse_file(word_file, text => {
-    list = WordList.parse(text)
+  Round.new(puzzle, entry_clues, contestants, read_words(word_file))
+}
 
-    // With an empty list, it would seem that no answer deserves a hearing.
-    if list.spellings.is_empty() { fail Problem { message: "it has no words" } }
-    list
-  })
+fn read_words(path: Path) -> WordList {
+  contents = read_file(path)
 
-  Round.new(puzzle, entry_clues, contestants, words)
+  // A rulings file would pass for a list, and the results would then have no rulings.
+  if word_list.first_line(contents.utf8_lossy()) == rulings_text.heading {
+    fail refusal_of(path, "it's a rulings file, and the word list comes first")
+  }
+
+  list = parse_contents(path, contents, text => WordList.parse(text))
+
+  // With an empty list, it would seem that no answer deserves a hearing.
+  if list.spellings.is_empty() { fail refusal_of(path, "it has no words") }
+  list
 }
 
 pub fn read_rulings(path: Path, puzzle: Puzzle) -> Rulings {
@@ -97,7 +104,15 @@ fn read_contestant(folder: Path, file_name: Str, solution: Grid) -> Contestant {
 }
 
 fn parse_file<T: Owned>(path: Path, parse: fn(Str) -> T fails Problem) -> T {
-  text = io.read_text(path) catch e { fail Refusal { lines: [e.unquoted()] } }
+  parse_contents(path, read_file(path), parse)
+}
+
+fn read_file(path: Path) -> List<u8> {
+  io.read(path) catch e { fail Refusal { lines: [e.unquoted()] } }
+}
+
+fn parse_contents<T: Owned>(path: Path, contents: [u8], parse: fn(Str) -> T fails Problem) -> T {
+  text = contents.utf8() else fail refusal_of(path, "it isn't UTF-8 text")
   parse(text.trim_prefix(byte_order_mark)) catch problem { fail refusal_of(path, problem.message) }
 }
 

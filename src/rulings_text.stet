@@ -6,7 +6,8 @@ import ./problem { Problem }
 import ./puzzle { Puzzle }
 import ./rulings { Ruling, Rulings }
 
-const heading = "Rulings made in the Wrong Squares Browser, which refuses this file if it's edited."
+pub const heading =
+  "Rulings made in the Wrong Squares Browser, which refuses this file if it's edited."
 
 pub fn format(puzzle: Puzzle, rulings: Rulings) -> Text {
   lines = opening_lines(puzzle.solution)

@@ -42,10 +42,14 @@ pub fn WordList.parse(text: Str) -> WordList {
   WordList { spellings }
 }
 
-// Every line break of Unicode's counts. Otherwise the words around one would be read as a phrase.
-fn lines_of(text: Str) -> List<Str> {
-  unicode.split_where(text, char => char is '\n'..='\r' | '\u{85}' | '\u{2028}' | '\u{2029}')
+fn lines_of(text: Str) -> List<Str> { unicode.split_where(text, is_line_break) }
+
+pub fn first_line(text: Str) -> Str {
+  trim_invisible(unicode.split_prefix_where(text, char => not is_line_break(char)).0)
 }
+
+// Every line break of Unicode's counts. Otherwise the words around one would be read as a phrase.
+fn is_line_break(char: Char) -> Bool { char is '\n'..='\r' | '\u{85}' | '\u{2028}' | '\u{2029}' }
 
 // A line that begins with # is a comment, and what follows a semicolon or a tab is a score, as in
 // constructors' lists.
