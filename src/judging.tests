@@ -529,3 +529,34 @@ test "a word list may have a rulings file's other lines" with scenarios {
     quit(app)
   })
 }
+
+// Has the judge press a key whose save will fail three seconds after it has replaced the file, and
+// calls `meanwhile` on a sound disk. That may take up to two seconds.
+fn during_failing_save(app: HostProcess, key: Str, meanwhile: fn()) {
+  before = read_file("rulings.txt")
+  scenarios.set_disk_fault(:slow(3s))
+  app.type_text(key)
+  wait(3.5s)
+  expect read_file("rulings.txt") != before
+
+  scenarios.set_disk_fault(:ok)
+  meanwhile()
+  scenarios.main_host().edit_disk(disk => { disk.failing_syncs = 1 })
+  wait(5s)
+  expect press(app, "").join(" ").contains("can't be saved")
+}
+
+test "one judge's failed save doesn't erase the same ruling by another" with scenarios {
+  with_sample(() => {
+    has_earlier_ruling = each(false, true)
+    if has_earlier_ruling { rule("{down}{down}r") }
+    (first, second) = (open(), open())
+    for app in [first, second] { _ = press(app, "\r") }
+    during_failing_save(first, "a", () => { _ = press(second, "a") })
+
+    expect selection(second) == "GEL 6 1 · defensible in 5 of 6 accepted"
+    expect run_command("{operands} --results").stdout == results_with_gel
+    expect read_file("rulings.txt")?.contains("rejected 1A RAP") == has_earlier_ruling
+    for app in [first, second] { quit(app) }
+  })
+}
