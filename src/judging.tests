@@ -4,6 +4,7 @@ import extra/tui
 import server/scenarios { CommandResult, HostProcess, read_file, run_command, wait, write_file }
 import ./fixture
 import ./main
+import ./rulings { Ruling }
 
 const sample_files = embed "../sample/"
 const operands = "round words.txt rulings.txt"
@@ -558,5 +559,34 @@ test "one judge's failed save doesn't erase the same ruling by another" with sce
     expect run_command("{operands} --results").stdout == results_with_gel
     expect read_file("rulings.txt")?.contains("rejected 1A RAP") == has_earlier_ruling
     for app in [first, second] { quit(app) }
+  })
+}
+
+// Returns the ruling on GEL that a judge on the hearings page sees.
+fn ruling_on_gel(app: HostProcess) -> Text { press(app, "")[3].cut_last(' ').1 else "" }
+
+test "whatever another judge does during a save that fails, it's as if it was never tried"
+    with scenarios {
+  with_sample(() => {
+    (earlier, tried) = (each(Ruling.all), each(Ruling.all))
+    if tried == earlier { return }
+
+    rule("{earlier.name[..1]}{end}r")
+    first = open()
+    _ = press(first, "h")
+
+    // The second judge starts before the save or during it, and may press no key.
+    (was_open, asked) = (each(true, false), each<Ruling?>(none, :accepted, :rejected, :undecided))
+    var second = if was_open { open() } else { none }
+    during_failing_save(first, tried.name[..1], () => {
+      app = second else open()
+      _ = press(app, "h{asked?.name.first_bytes(1) else ""}")
+      second = app
+    })
+
+    expected = asked else earlier
+    expect second is some(app) and ruling_on_gel(app) == expected.name
+    expect results().has("Ben Ortiz,0,0,1,yes") == (expected is :accepted)
+    expect read_file("rulings.txt")?.contains("rejected 19A GEL") == (expected is :rejected)
   })
 }

@@ -96,3 +96,21 @@ test "on a sound disk, judges who rule at the same time all succeed" {
   )
   expect on_disk().made.size == 3
 }
+
+// Returns what the judge is then shown for that alternative, or none if they're told of a failure.
+fn shown_after(shown: Rulings, rows: Str, ruling: Ruling) -> Ruling? {
+  made = rule(shown, rows, ruling) catch _ { return none }
+  made.on(alternative_of(rows))
+}
+
+test "a ruling that one judge is shown outlasts another's failure to save the same, in any order" {
+  (earlier, asked) = each((Ruling.undecided, Ruling.accepted), (Ruling.accepted, Ruling.undecided))
+  shown = rule(rule(Rulings.new(), cot, :rejected), cap, earlier)
+  Fs.failing_changes = [Fs.changes_tried + each(0..12)]
+  outcomes = simulate(only: [:slow], () => tasks.map_index(2, _ => shown_after(shown, cap, asked)))
+
+  expect outcomes.has(asked)
+  Disk.restart(Sim.below(9))
+  expect on_disk().on(alternative_of(cap)) == asked
+  expect on_disk().on(alternative_of(cot)) is :rejected
+}
