@@ -20,7 +20,7 @@
 9. Only a wrong letter is forgiven, once, and only by an accepted alternative. A contestant's remaining and
    forgiven squares add up to those that they got wrong.
 10. A grid is perfect only if each entry has the solution's word or an accepted alternative's.
-11. A ruling that's shown as made is saved, and a failed save loses no earlier one.
+11. A ruling that a judge was shown as made is saved, and is never lost to anyone's failed save.
 12. Changing the clues, the word list or the grids loses no ruling. A rulings file that's damaged, or was
     made for another solution, is refused and left alone.
 13. An answer never shows one ruling while the hearings page shows another for it.
@@ -74,7 +74,9 @@ The owner has settled the first six.
   see them from then on. On the same alternative, the later ruling stands. If the file has gone, it's
   written again with the rulings that are on the screen.
 - If a save fails after the file was replaced, the earlier rulings are put back. If that fails too, the
-  screen warns that the file may have the change. A save waits five seconds at most for another judge's.
+  screen warns that the file may have the change.
+- A ruling waits for another judge's save to succeed or be taken back, and so do starting the program and
+  `--results`, once that save has replaced the file. After five seconds they give up, and say that it's busy.
 - `u` on an undecided alternative does nothing, so it doesn't create the file.
 - An empty rulings file is damaged, and so is one that was edited, apart from its line ends or a
   byte-order mark.

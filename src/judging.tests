@@ -590,3 +590,23 @@ test "whatever another judge does during a save that fails, it's as if it was ne
     expect read_file("rulings.txt")?.contains("rejected 19A GEL") == (expected is :rejected)
   })
 }
+
+test "nothing waits over five seconds for a save that has stalled" with scenarios {
+  with_sample(() => {
+    (first, second) = (open(), open())
+    scenarios.set_disk_fault(:slow(20s))
+    first.type_text("ha")
+    wait(21s)
+    scenarios.set_disk_fault(:ok)
+
+    second.type_text("h{down}a")
+    wait(4.5s)
+    expect press(second, "").join(" ").contains("so it wasn't made. rulings.txt: it's busy.")
+    expect run_command("{operands} --results") == refusal("rulings.txt: it's busy")
+
+    wait(20s)
+    _ = press(second, "a")
+    expect results().has("Edith Marsh,0,0,2,yes")
+    for app in [first, second] { quit(app) }
+  })
+}

@@ -9,6 +9,7 @@ import ./puzzle { Puzzle }
 import ./round { Round }
 import ./rulings { Rulings }
 import ./rulings_text
+import ./shared_file
 import ./word_list { WordList }
 
 // Each line names a file, and says what's wrong with it.
@@ -43,13 +44,14 @@ fn read_words(path: Path) -> WordList {
 }
 
 pub fn read_rulings(path: Path, puzzle: Puzzle) -> Rulings {
-  parse_file(path, text => rulings_text.parse(text, puzzle))
+  read_rulings_if_any(path, puzzle)
+    else fail Refusal { lines: [io.error(path, :missing).unquoted()] }
 }
 
 // The file is created by the first ruling, so until then it's missing.
-pub fn read_rulings_if_any(path: Path, puzzle: Puzzle) -> Rulings {
-  exists = io.exists(path) catch e { fail Refusal { lines: [e.unquoted()] } }
-  if exists { read_rulings(path, puzzle) } else { Rulings.new() }
+pub fn read_rulings_if_any(path: Path, puzzle: Puzzle) -> Rulings? {
+  contents = shared_file.read(path) catch e { fail Refusal { lines: [e.unquoted()] } }
+  parse_contents(path, try contents, text => rulings_text.parse(text, puzzle))
 }
 
 // Reports every bad grid, and not just the first, so that they can all be mended at once.

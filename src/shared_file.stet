@@ -1,0 +1,144 @@
+// A file that several programs read and change, in which none of them sees a change that fails.
+//
+// A failing disk can report an error when the file has already been replaced, and the change then
+// has to be taken back. `io.update` lets other programs in as soon as it has replaced the file, so
+// they could rely on that change. Here the new file is locked from before it has the name until
+// it's durable or has been taken back, and the others wait for that.
+import file_details
+import io
+import system
+import tasks
+
+// How long to wait while another program saves, and how often to look.
+const patience = 5s
+const pause = 5ms
+
+// The byte that's locked. It's past any contents, since some disks don't let locked bytes be read.
+const unsettled_byte = system.in_use_byte - 1
+
+// `before` is what's put back if `after` can't be saved.
+pub data Change { before: List<u8>, after: List<u8> }
+
+// A failure that came when the file may already have been replaced.
+pub data LateFailure { error: io.Error, was_taken_back: Bool }
+
+// Returns none if the file is missing.
+pub fn read(path: Path) -> List<u8>? { patiently(path, () => read_settled(path)) }
+
+// Saves the change that `plan` makes of the file's contents, which are none if it's missing. If
+// another program gets in first, `plan` is called again.
+pub fn update<E>(path: Path, plan: fn([u8]?) -> Change fails E) {
+  // **Success means that the last thing done was to replace the file or to sync it, without
+  // error.**
+  claim if succeeds { last io.sync_parent returned _ }
+
+  patiently(path, () => {
+    contents = read_settled(path)
+    change = plan(contents)
+    target = file_details.resolve_link(path)
+    if contents == change.after {
+      io.sync(target)
+      io.sync_parent(target)
+    } else {
+      replace(target, contents, change)
+    }
+  })
+}
+
+fn patiently<T: Owned, E>(path: Path, attempt: fn() -> T fails E | io.Error) -> T {
+  deadline = Clock.monotonic() + patience
+  loop {
+    result = attempt() catch io.Error(error) {
+      if error.reason is not :busy or Clock.monotonic() >= deadline {
+        fail io.error(path, error.reason)
+      }
+
+      if tasks.sleep(pause) is not :woke { fail io.error(path, :canceled) }
+      continue
+    }
+
+    return result
+  }
+}
+
+// Fails with `busy` if what the file has may yet be taken back.
+fn read_settled(path: Path) -> List<u8>? {
+  file = io.open(path) catch io.Error { reason: :missing, .. } { return none }
+  match Disk.is_locked(file.handle, unsettled_byte, 1) {
+    :locked => fail file.error(:busy)
+    :unlocked | :failed(:unsupported) => {}
+    :failed(reason) => fail file.error(reason)
+  }
+
+  // It may be unlocked because it has just been taken back.
+  if not is_at(path, file) { fail file.error(:busy) }
+  file.read_all()
+}
+
+fn is_at(path: Path, file: io.File) -> Bool {
+  io.stat(path) is some(named) and named.is_same_file(file.stat())
+}
+
+// Fails with `busy` if another program has the turn, or the file no longer has `contents`.
+fn replace(path: Path, contents: [u8]?, change: Change) {
+  // The new file is whole and durable before it has the name, and then the name is made durable.
+  claim before Disk.publish(_, _, _) {
+    io.File.add(_, change.after) returned _ and io.File.sync returned _
+  }
+
+  claim if succeeds {
+    Disk.publish returned :done and last io.sync_parent returned _
+  }
+
+  name = path.name() else fail io.error(path, :is_folder)
+  folder = match Disk.open_to_change(:path(path)) {
+    :ok(handle) => handle
+    :failed(reason) => fail io.error(path, reason)
+  }
+
+  draft = match Disk.draft_in_turn(folder, name.bytes, :writable, none) {
+    :ok(handle) => io.File.of(handle, path.display())
+    :failed(reason) => fail io.error(path, reason)
+  }
+
+  {
+    draft.add(change.after)
+    draft.sync()
+    if read_settled(path) != contents { fail draft.error(:busy) }
+    if Disk.lock(draft.handle, unsettled_byte, 1, :exclusive) is :failed(reason) {
+      if reason is not :unsupported { fail draft.error(reason) }
+    }
+  } catch error {
+    _ = Disk.unlink(draft.handle)
+    fail error
+  }
+
+  publish(path, draft) catch error {
+    fail LateFailure { error, was_taken_back: take_back(path, draft, change) }
+  }
+}
+
+fn publish(path: Path, draft: io.File) {
+  published = Disk.publish(draft.handle, even_if_canceled: false, stays_open: true)
+  if published is not :done {
+    _ = Disk.unlink(draft.handle)
+    fail draft.error(if published is :failed(reason) { reason } else { :canceled })
+  }
+
+  io.sync_parent(path)
+}
+
+// Returns whether the file is known to be without the change.
+fn take_back(path: Path, draft: io.File, change: Change) -> Bool {
+  current = io.read(path) catch e { return e.reason is :missing }
+  if current == change.before { return true }
+
+  io.update(path, wait: patience, contents => {
+    if contents != change.after or not is_at(path, draft) { fail io.error(path, :changed) }
+    change.before
+  }) catch _ {
+    return false
+  }
+
+  true
+}
