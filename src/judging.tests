@@ -610,3 +610,35 @@ test "nothing waits over five seconds for a save that has stalled" with scenario
     for app in [first, second] { quit(app) }
   })
 }
+
+fn has_message(lines: [Text]) -> Bool {
+  ["can't be saved", "changed"].any(words => lines.join(" ").contains(words))
+}
+
+test "u undoes a ruling that this judge hasn't seen" with scenarios {
+  with_sample(() => {
+    (first, second) = (open(), open())
+    _ = press(first, "ha{down}a")
+    expect not has_message(press(second, "{to_entry("19A")}u"))
+    expect decided(hearing_rows(second)) == ["1A GAP, 1D GEL yes 1 accepted"]
+    expect results().has("Ben Ortiz,1,0,0,no") and results().has("Edith Marsh,1,0,1,no")
+
+    saved = read_file("rulings.txt")
+    _ = press(second, "u")
+    expect read_file("rulings.txt") == saved
+    for app in [first, second] { quit(app) }
+  })
+}
+
+test "u undoes a ruling that a failed save left in the file, or says that it can't" with scenarios {
+  with_sample(() => {
+    app = open()
+    scenarios.set_disk_fault(:error_after(1))
+    expect press(app, "ha").join(" ").contains("may have it all the same")
+    expect press(app, "u").join(" ").contains("can't be saved")
+
+    scenarios.set_disk_fault(:ok)
+    expect not has_message(press(app, "u")) and results().has("Ben Ortiz,1,0,0,no")
+    quit(app)
+  })
+}
