@@ -43,6 +43,11 @@ pub fn rule(
   ruling: Ruling,
   edit state: App,
 ) {
+  // **What the judge asked for is recorded in the file, or else there's a message.**
+  claim if rulings_path is not none and state.notice is none {
+    rulings_file.record(_, _, _, alternative, ruling) returned _
+  }
+
   if ruling is :undecided and state.rulings.on(alternative) is :undecided { return }
 
   path = rulings_path else {
