@@ -27,6 +27,7 @@
 14. A ruling is saved in the same way, whichever page it's made on.
 15. The figures, verdicts and order in an entry's list of answers, and on an answer's page, are about what
     was written, whatever the rulings.
+16. After `a`, `r` or `u`, the file has what was asked for, or the screen says why not.
 
 ## Other rules
 The owner has settled the first six.
@@ -77,7 +78,8 @@ The owner has settled the first six.
   screen warns that the file may have the change.
 - A ruling waits for another judge's save to succeed or be taken back, and so do starting the program and
   `--results`, once that save has replaced the file. After five seconds they give up, and say that it's busy.
-- `u` on an undecided alternative does nothing, so it doesn't create the file.
+- `u` reads the file as `a` and `r` do, whatever the screen shows. If there's nothing to undo, it creates no
+  file and changes none, though it still reports a file that's damaged or a disk that's failing.
 - An empty rulings file is damaged, and so is one that was edited, apart from its line ends or a
   byte-order mark.
 - An answer whose only errors are blanks shows no ruling, and `a`, `r` and `u` say why it can't have one.

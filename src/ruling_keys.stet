@@ -48,10 +48,12 @@ pub fn rule(
     rulings_file.record(_, _, _, alternative, ruling) returned _
   }
 
-  if ruling is :undecided and state.rulings.on(alternative) is :undecided { return }
-
   path = rulings_path else {
-    state.notice = "To make a ruling, a rulings file has to be named after the word list."
+    // With no file, there's never anything to undo.
+    if ruling is not :undecided {
+      state.notice = "To make a ruling, a rulings file has to be named after the word list."
+    }
+
     return
   }
 

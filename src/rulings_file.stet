@@ -29,6 +29,8 @@ pub fn record(
   shared_file.update(path, contents => {
     before: List<u8> = contents else rulings_text.format(puzzle, shown).bytes
     saved = parse(before, puzzle)
+    if ruling is :undecided and saved.on(alternative) is :undecided { return none }
+
     saved.set(alternative, ruling)
     Change { before, after: rulings_text.format(puzzle, saved).into_bytes() }
   }) catch e {

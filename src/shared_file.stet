@@ -25,24 +25,32 @@ pub data LateFailure { error: io.Error, was_taken_back: Bool }
 // Returns none if the file is missing.
 pub fn read(path: Path) -> List<u8>? { patiently(path, () => read_settled(path)) }
 
-// Saves the change that `plan` makes of the file's contents, which are none if it's missing. If
-// another program gets in first, `plan` is called again.
-pub fn update<E>(path: Path, plan: fn([u8]?) -> Change fails E) {
-  // **Success means that the last thing done was to replace the file or to sync it, without
-  // error.**
-  claim if succeeds { last io.sync_parent returned _ }
+// Saves the change that `plan` makes, if any, to the file's contents, which are none if it's
+// missing. If another program gets in first, `plan` is called again.
+pub fn update<E>(path: Path, plan: fn([u8]?) -> Change? fails E) {
+  claim if succeeds { last save returned _ }
 
   patiently(path, () => {
     contents = read_settled(path)
-    change = plan(contents)
-    target = file_details.resolve_link(path)
-    if contents == change.after {
-      io.sync(target)
-      io.sync_parent(target)
-    } else {
-      replace(target, contents, change)
-    }
+    target = if Disk.save_target(path) is :same { path } else { file_details.resolve_link(path) }
+    save(target, contents, plan(contents))
   })
+}
+
+fn save(path: Path, contents: [u8]?, planned: Change?) {
+  // **A change is reported as saved only if the file has it, and it was synced with no error.**
+  claim if succeeds and planned is some(change) {
+    replace(path, _, change) returned _
+      or (contents == change.after and io.sync(path) returned _ and io.sync_parent(path) returned _)
+  }
+
+  if planned is some(change) and contents != change.after {
+    replace(path, contents, change)
+  } else if contents is not none {
+    // The file may not be durable yet, if a failing disk or a kill ended its save.
+    io.sync(path)
+    io.sync_parent(path)
+  }
 }
 
 fn patiently<T: Owned, E>(path: Path, attempt: fn() -> T fails E | io.Error) -> T {
