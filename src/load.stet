@@ -44,14 +44,15 @@ fn read_words(path: Path) -> WordList {
 }
 
 pub fn read_rulings(path: Path, puzzle: Puzzle) -> Rulings {
-  read_rulings_if_any(path, puzzle)
-    else fail Refusal { lines: [io.error(path, :missing).unquoted()] }
+  found = shared_file.read(path) catch e { fail Refusal { lines: [e.unquoted()] } }
+  contents = found else fail Refusal { lines: [io.error(path, :missing).unquoted()] }
+  parse_contents(path, contents, text => rulings_text.parse(text, puzzle))
 }
 
 // The file is created by the first ruling, so until then it's missing.
-pub fn read_rulings_if_any(path: Path, puzzle: Puzzle) -> Rulings? {
-  contents = shared_file.read(path) catch e { fail Refusal { lines: [e.unquoted()] } }
-  parse_contents(path, try contents, text => rulings_text.parse(text, puzzle))
+pub fn read_rulings_if_any(path: Path, puzzle: Puzzle) -> Rulings {
+  exists = io.exists(path) catch e { fail Refusal { lines: [e.unquoted()] } }
+  if exists { read_rulings(path, puzzle) } else { Rulings.new() }
 }
 
 // Reports every bad grid, and not just the first, so that they can all be mended at once.

@@ -60,7 +60,7 @@ fn read_files(options: Options) -> (Round, Rulings) {
   made = if options.results {
     load.read_rulings(file.path(), round.puzzle)
   } else {
-    load.read_rulings_if_any(file.path(), round.puzzle) else Rulings.new()
+    load.read_rulings_if_any(file.path(), round.puzzle)
   }
 
   (round, made)

@@ -21,7 +21,9 @@ data Press { judge: Judge, heard: Heard, ruling: Ruling, disk: Health }
 type Mishap = nothing | file_copied | copy_put_back | file_deleted | line_ends_changed
 type Steps = List<(Mishap, Press)> where it.size <= 20
 
-fn rulings_in_file(round: Round) -> Rulings? { load.read_rulings_if_any(path, round.puzzle) }
+fn rulings_in_file(round: Round) -> Rulings? {
+  if Fs.files.has(path) { load.read_rulings(path, round.puzzle) } else { none }
+}
 
 fn suffer(mishap: Mishap, edit kept: List<u8>?) {
   contents = copy Fs.files.get(path)
