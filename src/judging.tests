@@ -642,3 +642,62 @@ test "u undoes a ruling that a failed save left in the file, or says that it can
     quit(app)
   })
 }
+
+test "a judge is told when an older copy of the file has dropped rulings" with scenarios {
+  with_sample(() => {
+    app = open()
+    _ = press(app, "ha")
+    older = read_file("rulings.txt") else panic("it wasn't saved")
+    _ = press(app, "{down}a{down}{down}r")
+    write_file("rulings.txt", older)
+
+    app.resize(60, 16)
+    (keys, selected) = each<(Text, Str)>(
+      ("{home}{down}{down}", "1A RAP"),
+      (to_entry("1A"), "RAP"),
+      ("{to_entry("1A")}\r", "Greta Lund"),
+    )
+    expect press(app, "{keys}r")
+      .join(" ")
+      .contains("2 rulings have changed in the file. 1A GAP, 1D GEL was accepted.")
+    expect selection(app).starts_with(selected)
+
+    app.resize(80, 24)
+    expect decided(hearing_rows(app))
+      == ["19A GEL, 15D ELL yes 6 accepted", "1A RAP, 1D REL no 2 rejected"]
+    expect saved_rulings() == ["accepted 19A GEL, 15D ELL", "rejected 1A RAP, 1D REL"]
+    expect not has_message(press(app, "{down}a"))
+    quit(app)
+  })
+}
+
+fn saved_rulings() -> List<Text> {
+  saved = read_file("rulings.txt") else panic("there's no rulings file")
+  saved.lines()
+    .map(line => "{line}")
+    .filter(line => line.cut(' ').0 is "accepted" | "rejected")
+    .sorted()
+}
+
+test "a judge is told of no ruling but those that they had, and didn't ask to change"
+    with scenarios {
+  with_sample(() => {
+    (first, second) = (open(), open())
+    _ = press(first, "ha")
+    expect not has_message(press(second, "h{down}a"))
+    scenarios.remove_file("rulings.txt")
+    expect not has_message(press(first, "{down}{down}r"))
+    expect press(second, "{down}{down}r")
+      .has("1 ruling has changed in the file. 1A GAP, 1D GEL was accepted.")
+
+    // The message lasts until the next ruling, if the judge stays on that row.
+    expect has_message(press(second, "\t\t")) and not has_message(press(second, "r"))
+
+    expect not has_message(press(first, "{home}r"))
+    expect press(second, home).has("19A GEL, 15D ELL yes 6 accepted")
+    expect not has_message(press(second, "a"))
+    expect saved_rulings()
+      == ["accepted 19A GEL, 15D ELL", "rejected 11A TAP, 4D SHEPANG", "rejected 1A RAP, 1D REL"]
+    for app in [first, second] { quit(app) }
+  })
+}
