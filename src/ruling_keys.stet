@@ -48,6 +48,14 @@ pub fn rule(
     rulings_file.record(_, _, _, alternative, ruling) returned _
   }
 
+  // **No other ruling that the screen had is dropped or changed without a message.**
+  claim every other: Alternative {
+    had = (old state).rulings.on(other)
+    if other != alternative and had is not :undecided and state.notice is none {
+      state.rulings.on(other) == had
+    }
+  }
+
   path = rulings_path else {
     // With no file, there's never anything to undo.
     if ruling is not :undecided {

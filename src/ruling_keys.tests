@@ -68,9 +68,26 @@ fn check_press(press: Press, round: Round, edit state: App) {
   } else {
     expect rulings_in_file(round) == expected
   }
+
+  check_message(press, round, shown, state)
 }
 
-test "after a, r or u, the file and the screen have what was asked, or the screen says why not" (
+fn check_message(press: Press, round: Round, shown: Rulings, state: App) {
+  lost = Heard.all
+    .filter(heard => heard != press.heard)
+    .map(heard => alternative_of(heard.rows))
+    .filter(other => shown.on(other) is not :undecided)
+    .filter(other => state.rulings.on(other) != shown.on(other))
+  if lost.is_empty() {
+    expect state.notice is none
+  } else {
+    expect state.notice is some(notice)
+      and notice.starts_with("{lost.size} ruling")
+      and lost.any(one => notice.ends_with(" {one.title(round.puzzle)} was {shown.on(one).name}."))
+  }
+}
+
+test "a, r and u do what was asked or say why not, and say which other rulings have changed" (
   steps: Steps,
 ) {
   round = fixture.small_round()
