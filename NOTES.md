@@ -28,6 +28,7 @@
 15. The figures, verdicts and order in an entry's list of answers, and on an answer's page, are about what
     was written, whatever the rulings.
 16. After `a`, `r` or `u`, the file has what was asked for, or the screen says why not.
+17. No ruling that a screen had is dropped or changed without that judge asking for it or being told.
 
 ## Other rules
 The owner has settled the first six.
@@ -83,8 +84,11 @@ The owner has settled the first six.
 - An empty rulings file is damaged, and so is one that was edited, apart from its line ends or a
   byte-order mark.
 - An answer whose only errors are blanks shows no ruling, and `a`, `r` and `u` say why it can't have one.
-- The message that a ruling on an answer can't be made stays until another answer is selected, the page is
-  left or a ruling is saved. Moving among the answer's grids or crossing words doesn't clear it.
+- The message that a ruling on an answer can't be made, or that others have changed in the file, stays until
+  another answer is selected, the page is left, or `a`, `r` or `u` succeeds. Moving among the answer's grids
+  or crossing words doesn't clear it.
+- Of the rulings that have changed, the message names the oldest, and cuts its words at 120 columns. If a save
+  fails, the screen keeps all its rulings, and the next one that succeeds says which have changed.
 - An alternative that's listed only for its ruling stays after `u`, until the hearings are opened again.
 - The list of those who have an alternative has the same figures and filter as the list of all contestants.
   Its totals are theirs alone. A filter is matched whole, less any spaces at its ends, and doesn't change

@@ -62,6 +62,11 @@ ruling. The correct answer has no ruling.
   Accepting both forgives one of his squares, and accepting EXL forgives the two.
 - A blank is never forgiven. G_L shares GEL's ruling, and G_M can't have one.
 
+Judges can share a rulings file. Each `a`, `r` or `u` reads it again, and the screen then shows what it has.
+If rulings that this screen had as accepted or rejected are gone or different, the file wins, and a message says
+how many and names one. Another judge may have changed them, or an older copy may have replaced the file, as
+in a syncing folder. **A change that's made while the program is closed isn't noticed.**
+
 The lists of contestants and `--results` give the figures after the rulings: the wrong squares that remain,
 the blanks, the forgiven squares, and whether the grid is *perfect*, with nothing wrong or blank left. All
 other figures and verdicts are about what was written.

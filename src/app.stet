@@ -29,7 +29,7 @@ pub data App {
   // These are worked out when their page is opened, so that no row moves while a judge is ruling.
   hearings: Frozen<List<Hearing>> = Frozen.of([]),
   hearing_row: Size = 0,
-  // Why the last ruling wasn't made.
+  // Why the last ruling wasn't made, or which others it found changed in the file.
   notice: Text? = none,
   // This is worked out when its page is opened too. No ruling can be made until that's left.
   roster: Frozen<Roster> = Frozen.of(Roster {}),

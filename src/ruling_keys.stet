@@ -1,10 +1,11 @@
 // The keys that make a ruling, on whichever page they're pressed.
+import unicode
 import extra/term_ui as ui
 import ./alternative { Alternative }
 import ./app { App }
 import ./looks
 import ./round { Round }
-import ./rulings { Ruling }
+import ./rulings { Ruling, Rulings }
 import ./rulings_file
 
 pub fn pressed(is_in_help: Bool) -> Ruling? {
@@ -65,12 +66,24 @@ pub fn rule(
     return
   }
 
-  state.rulings = rulings_file.record(
+  saved = rulings_file.record(
     path, round.puzzle, state.rulings, alternative, ruling,
   ) catch problem {
     state.notice = "The ruling can't be saved, so it wasn't made. {problem.message}."
     return
   }
 
-  state.notice = none
+  changed = state.rulings.changed_in(saved).filter(other => other != alternative)
+  state.notice = changes_notice(round, state.rulings, changed)
+  state.rulings = saved
+}
+
+// An alternative may change every entry, and a small screen has no room to name them all.
+const max_title_columns = 120
+
+fn changes_notice(round: Round, shown: Rulings, changed: [Alternative]) -> Text? {
+  first = try changed.first()
+  title = unicode.truncate(first.title(round.puzzle), max_title_columns)
+  "{changed.size.with_noun("ruling has", "rulings have")} changed in the file. "
+    + "{title} was {shown.on(first).name}."
 }

@@ -12,6 +12,11 @@ pub fn Rulings.on(self, alternative: Alternative) -> Ruling {
   @made.get(alternative) else :undecided
 }
 
+// Returns the alternatives that are accepted or rejected here, and aren't the same in `later`.
+pub fn Rulings.changed_in(self, later: Rulings) -> List<Alternative> {
+  @made.keys().filter(alternative => later.on(alternative) != @on(alternative))
+}
+
 pub fn Rulings.set(edit self, alternative: Alternative, ruling: Ruling) {
   // A ruling cancels no other.
   claim every other: Alternative {

@@ -1,8 +1,10 @@
 // A Session runs the view with no terminal.
 import system { FakeDisk }
 import extra/tui { Frame, Style }
+import ./contestant { Contestant }
 import ./fixture { lines_of, small_round }
 import ./model
+import ./puzzle { Puzzle }
 import ./results
 import ./rulings { Ruling }
 import ./word_list { WordList }
@@ -898,4 +900,28 @@ fn check_failed_ruling(size: (Int, Int), clue_length: Int, name_length: Int) {
       expect frame.text().contains("q quit")
     }
   }
+}
+
+// Every square of the one grid is wrong, so its alternative changes every entry.
+fn round_with_long_words(side: Size) -> Round {
+  puzzle = Puzzle.new(fixture.grid_of("{"A".repeat(side)} ".repeat(side)))
+  grid = fixture.grid_of("{"B".repeat(side)} ".repeat(side))
+  clues = List.filled(puzzle.entries.size, "and so on ".repeat(100))
+  Round.new(puzzle, clues, [Contestant.new("Ann", grid, puzzle.solution)], WordList.parse("a"))
+}
+
+test "the message that rulings have changed fits the smallest screen, however long their words"
+    with Fs, Disk, FileInfo, FileControl = FakeDisk.new() {
+  round = round_with_long_words(each(3, 15, 21, 25, 30))
+  (keys, selected) = each(("", "BBB"), (enter, "Ann"), ("{left}h", "1A BBB"))
+  var state = App {}, session = ui.Session.new((60, 16), looks.theme)
+  _ = press(round, edit session, edit state, "{enter}a")
+  older = copy Fs.files["rulings.txt"]
+  _ = press(round, edit session, edit state, "{left}{down}{enter}r")
+  Fs.files["rulings.txt"] = older
+
+  frame = press(round, edit session, edit state, "{to_entry(0)}{keys}r")
+  shown = lines_of(frame).join(" ")
+  expect shown.contains("1 ruling has changed in the file. ") and shown.contains(" was rejected.")
+  expect ui.highlighted_text(frame).contains(selected) and shown.contains("q quit")
 }
