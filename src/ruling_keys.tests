@@ -16,7 +16,8 @@ table Heard | rows: Str {
 }
 
 type Judge = first | second
-type Health = sound | fails_before_replacing | fails_after_replacing | fails_and_stays_failing
+type Step = Int where 0 <= it < 8
+type Health = sound | fails_once(Step) | dies_after_one_sync
 data Press { judge: Judge, heard: Heard, ruling: Ruling, disk: Health }
 type Mishap = nothing | file_copied | copy_put_back | file_deleted | line_ends_changed
 type Steps = List<(Mishap, Press)> where it.size <= 20
@@ -41,13 +42,12 @@ fn suffer(mishap: Mishap, edit kept: List<u8>?) {
 fn make(press: Press, round: Round, edit state: App) {
   match press.disk {
     :sound => {}
-    :fails_before_replacing => Fs.failing_syncs = 1
-    :fails_after_replacing => Fs.failing_changes = [Fs.changes_tried + 4]
-    :fails_and_stays_failing => Fs.syncs_before_failure = 1
+    :fails_once(step) => Fs.failing_changes = [step]
+    :dies_after_one_sync => Fs.syncs_before_failure = 1
   }
 
   rule(round, path, alternative_of(press.heard.rows), press.ruling, edit state)
-  (Fs.failing_syncs, Fs.failing_changes, Fs.syncs_before_failure) = (0, [], none)
+  (Fs.failing_changes, Fs.syncs_before_failure) = ([], none)
 }
 
 fn check_press(press: Press, round: Round, edit state: App) {

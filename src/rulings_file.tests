@@ -54,7 +54,7 @@ test "a file that an editor gave a byte-order mark is still used" {
 
 test "whichever step of a save fails, the file has just what's shown, even after a power cut" {
   var shown = rule(Rulings.new(), cap, :accepted)
-  Fs.failing_changes = [Fs.changes_tried + each(0..12)]
+  Fs.failing_changes = [each(0..12)]
   (rows, ruling) = each((cot, Ruling.accepted), (cap, Ruling.undecided))
   shown = rule(shown, rows, ruling) catch _ { shown }
   expect on_disk() == shown
@@ -113,7 +113,7 @@ test "a ruling that one judge is shown outlasts another's failure to save the sa
   is_slow: Bool,
 ) {
   shown = rule(rule(Rulings.new(), cot, :rejected), cap, earlier)
-  Fs.failing_changes = [Fs.changes_tried + failing_step]
+  Fs.failing_changes = [failing_step]
   faults: List<sim.FaultKind> = if is_slow { [:slow] } else { [] }
   outcomes = simulate(only: faults, () => tasks.map_index(2, _ => shown_after(shown, cap, asked)))
 
