@@ -701,3 +701,41 @@ test "a judge is told of no ruling but those that they had, and didn't ask to ch
     for app in [first, second] { quit(app) }
   })
 }
+
+fn replace_in(path: Str, was: Str, now: Str) {
+  write_file(path, (read_file(path) else panic("it's in the sample")).replace(was, now))
+}
+
+test "the entries' filter ignores accents, and whether a quote is curly" with scenarios {
+  with_sample(() => {
+    replace_in("round/clues.txt", "Bar bill", "Café bill, it’s “due”")
+    app = open()
+    for (queries, row) in [
+      (`cafe CAFÉ it's it’s "due"`, "11A TAB Café bill, it’s “due”"),
+      ("surgeon’s", "12A OPERATE Do a surgeon's job"),
+      ("sóccer", "17A NIL Scoreless, in soccer"),
+    ] {
+      for query in queries.words() {
+        expect press(app, "/{query}\r")[3].contains(" 1 of 22 entries")
+        expect selection(app).starts_with(row)
+        _ = press(app, "\x1b")
+      }
+    }
+
+    quit(app)
+  })
+}
+
+test "so does the contestants' filter, but the results and the word list don't" with scenarios {
+  with_sample(() => {
+    write_grid("grids/José O’Neil", solution)
+    replace_in("words.txt", "gel\n", "gél\n")
+    expect results("round words.txt").has("José O’Neil,0,0,0,yes")
+
+    app = open()
+    expect press(app, "").has("19A GEM It may be set 7 6 1 ·")
+    shown = press(app, "c/{each("jose", "JOSÉ", "o'neil")}\r")
+    expect shown[3].ends_with(" 1 of 13") and shown[5] == "José O’Neil · · · yes"
+    quit(app)
+  })
+}
