@@ -50,8 +50,8 @@ The owner has settled the first six.
 - Every entry needs exactly one clue, which may be empty. A clue for a number that the grid doesn't
   have is refused.
 - Spaces and empty lines in a grid are ignored, so a space is never a blank square.
-- Accents count: CAFÉ in the word list doesn't make CAFE a word. Nor does CO₂ make CO or CO2 one, and a
-  word with � for a lost letter matches nothing.
+- Accents count in grids and in the word list: a listed CAFÉ doesn't make CAFE a word. Nor does CO₂ make CO
+  or CO2 one, and a word with � for a lost letter matches nothing.
 - ß and ẞ are one letter, which isn't SS. The capital of i is I, so a Turkish İ has to be typed as İ.
 - A line of the word list may end in LF, CR LF, a lone CR or any other of Unicode's line breaks. Spaces
   and invisible characters may come before a comment's #.
@@ -66,8 +66,9 @@ The owner has settled the first six.
 - In that order, a run of digits in any script goes by its value, and all else by its character code, so
   capitals come first. Names that differ only in leading zeros go by character code too.
 - The correct answer is listed among the others, but an entry opens on its commonest wrong one.
-- A filter finds the entries that match all of its words, in either case. While it's typed, Up and Down
-  move in the list.
+- A filter finds the entries that match all of its words. While it's typed, Up and Down move in the list.
+- In both filters, ø and ł count as accented letters, and æ and œ match ae and oe. The Russian й is a letter of
+  its own, and the vowel signs of Hindi or Thai have to match.
 - The pages need a screen of 60 by 16 or more. Above a table, a clue is cut to four rows, or fewer if a
   message needs the room, and it can be read whole beside a grid. Where the list of answers is short of
   width, its headings are shortened.

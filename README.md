@@ -19,7 +19,7 @@ command needs, since it refuses a rulings file that doesn't exist yet.
 | Up, Down, Page Up, Page Down, Home, End | Move in a list |
 | Enter or Right | Open the entry, the answer, the alternative or the grid |
 | Escape, Left or Backspace | Go back |
-| / | Filter the entries by words of a clue or a solution, or by `17`, `17A`, `across` or `down`. Filter contestants by any part of a name. Enter keeps the filter, and Escape clears it |
+| / | Filter the entries by words of a clue or a solution, or by `17`, `17A`, `across` or `down`. Filter contestants by any part of a name. Case and accents don't matter, nor whether an apostrophe or a quotation mark is curly. Enter keeps the filter, and Escape clears it |
 | d | List only the entries that have a defensible answer |
 | s | Sort by missed, by wrong, by blank or by number |
 | h | On the first page, list the alternatives |

@@ -1,5 +1,6 @@
 // Which entries the first page lists, and in what order.
 import unicode
+import ./filter
 import ./grid { spell }
 import ./puzzle { EntryId }
 import ./round { Report, Round }
@@ -25,7 +26,7 @@ pub fn Listing.entries(self, round: Round) -> List<EntryId> {
   // **No entry that's defensible in some grid is hidden,** unless the query leaves it out.
   claim every id in 0..round.puzzle.entries.size {
     result.has(id)
-      == (matches_query(round, id, unicode.name_key(@query))
+      == (matches_query(round, id, filter.key(@query))
         and (not @is_defensible_only
           or round.contestants.any(
             each => is_defensible(round.puzzle, round.words, each.grid, id)
@@ -37,7 +38,7 @@ pub fn Listing.entries(self, round: Round) -> List<EntryId> {
     every i in 0..j { is_listed_before(round, @order, result[i], result[j]) }
   }
 
-  query = unicode.name_key(@query)
+  query = filter.key(@query)
   round.puzzle.entry_ids()
     .filter(id => not @is_defensible_only or round.reports[id].defensible > 0)
     .filter(id => matches_query(round, id, query))
@@ -74,7 +75,7 @@ fn matches_query(round: Round, id: EntryId, query: Str) -> Bool {
 fn matches(round: Round, id: EntryId, term: Str) -> Bool {
   entry = round.puzzle.entries[id]
   names: List<Text> = ["{entry.number}", entry.direction.title, entry.label(), entry.title()]
-  names.any(name => unicode.name_key(name) == term)
-    or unicode.name_key(round.clues[id]).contains(term)
-    or unicode.name_key(spell(round.puzzle.solution_to(id))).contains(term)
+  names.any(name => filter.key(name) == term)
+    or filter.key(round.clues[id]).contains(term)
+    or filter.key(spell(round.puzzle.solution_to(id))).contains(term)
 }

@@ -1,6 +1,6 @@
 // A list of contestants, with their figures after the rulings.
-import unicode
 import ./alternative { Alternative, has_letters }
+import ./filter
 import ./round { Round }
 import ./rulings { Rulings }
 import ./scoring { Score }
@@ -41,11 +41,11 @@ pub fn Roster.perfect_count(self) -> Size {
   @standings.count(standing => standing.score.is_perfect())
 }
 
-// Returns those with the query in any part of their name, in either case.
+// Returns those with the query in any part of their name.
 pub fn Roster.matching(self, round: Round, query: Str) -> List<Standing> {
-  wanted = unicode.name_key(query)
+  wanted = filter.key(query)
   @standings.filter(
-    standing => unicode.name_key(round.contestants[standing.contestant].name).contains(wanted)
+    standing => filter.key(round.contestants[standing.contestant].name).contains(wanted)
   )
 }
 
