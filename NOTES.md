@@ -1,9 +1,7 @@
 # Notes
 
 ## Open questions
-- Should an answer that has both wrong letters and blanks, such as G_L for GEM, take a ruling? A blank can't
-  be forgiven, so the program rules on its wrong letters alone. G_L then shares its ruling with GEL, and
-  those who wrote it keep their blank.
+None.
 
 ## Rules that must always hold
 1. A wrong square counts once for a contestant, although it spoils two entries.
@@ -31,7 +29,9 @@
 17. No ruling that a screen had is dropped or changed without that judge asking for it or being told.
 
 ## Other rules
-The owner has settled the first six.
+The owner has settled the first seven.
+- An answer that has both wrong letters and blanks, such as G_L for GEM, takes a ruling on its wrong letters
+  alone. So it shares that with GEL, and those who wrote it keep their blank.
 - An alternative is judged as each contestant really wrote it, with the wrong letters that are tied to
   it: those in the words that cross its wrong squares, those in the words that cross *them*, and so on.
   So one answer can be defensible in some grids and not in others.

@@ -164,8 +164,11 @@ that are handed to the screens and the CSV. They don't rule out a crash.
 - **Ruling on an answer.** An answer's alternative is all of its wrong letters and nothing else, and every
   grid with that answer has it. The rule for overlaps then decides whether it's forgiven there. That the keys
   rule on the selected answer, and that the pages show the same ruling as the hearings, are only tested.
-- **Saving.** A ruling is reported as saved only if the file was updated without an error. What's written,
-  and that the screen then shows the same, are only tested.
+- **Saving.** If a rulings file is named, making or undoing a ruling either goes through to the file without an
+  error, or leaves a message. A new file is synced before it replaces the old one. What's written, whether
+  there's anything to undo, and that the screen then shows the same, are only tested.
+- **Rulings that have changed.** Making or undoing a ruling drops or changes no other that the screen had,
+  unless it leaves a message. What the message says, and that it's drawn, are only tested.
 
 The compiler checks that files are changed only by the function that makes or undoes a ruling. The runtime
 lets the program read only what you name, and change only the rulings file.
@@ -178,8 +181,10 @@ lets the program read only what you name, and change only the rulings file.
 - The order of names.
 - The rulings file: that rulings read back as they were, that a damaged file or another solution's is
   refused, and that no ruling that was shown is lost to a full or failing disk, a kill, a power cut or
-  another judge who shares the file. The disk in those tests is simulated. Rulings can still be lost, with
-  no warning, if an older copy replaces the file, or if a shared one is deleted.
+  another judge who shares the file, even one whose save fails. The disk in those tests is simulated, and
+  judges who share a file need one that has locks. Rulings can still be lost if an older copy replaces the
+  file, or if a shared one is deleted. A judge whose screen had them is told at their next `a`, `r` or `u`, and
+  not if they quit first.
 - The keys, and all that's drawn. That includes which figure goes in which column, the Listed column,
   the wording of verdicts, the colors, and the entries that are listed beside a grid. Each page's tables
   are compared with a plain model (src/model.tests) on generated rounds of one 3 by 3 puzzle.
