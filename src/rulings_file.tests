@@ -130,3 +130,10 @@ test "a save through a link changes the file that it leads to, which needn't exi
   shown = rule(rule(Rulings.new(), cap, :accepted), cot, :rejected)
   expect load.read_rulings("shared/real.txt", small_puzzle()) == shown
 }
+
+test "a disk that has no locks can still be used" {
+  shown = rule(Rulings.new(), cap, :accepted)
+  Disk.is_locked.answer_next(:failed(:other))
+  Disk.lock.answer_next(:failed(:other))
+  expect rule(shown, cot, :accepted) == on_disk() and on_disk().made.size == 2
+}

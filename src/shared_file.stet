@@ -14,6 +14,8 @@ const patience = 5s
 const pause = 5ms
 
 // The byte that's locked. It's past any contents, since some disks don't let locked bytes be read.
+// A disk with no locks, such as NFS without its lock service, fails those calls as it would any
+// other. It's used without them, as `io.update` does.
 const unsettled_byte = system.in_use_byte - 1
 
 // `before` is what's put back if `after` can't be saved.
@@ -72,11 +74,7 @@ fn patiently<T: Owned, E>(path: Path, attempt: fn() -> T fails E | io.Error) -> 
 // Fails with `busy` if what the file has may yet be taken back.
 fn read_settled(path: Path) -> List<u8>? {
   file = io.open(path) catch io.Error { reason: :missing, .. } { return none }
-  match Disk.is_locked(file.handle, unsettled_byte, 1) {
-    :locked => fail file.error(:busy)
-    :unlocked | :failed(:unsupported) => {}
-    :failed(reason) => fail file.error(reason)
-  }
+  if Disk.is_locked(file.handle, unsettled_byte, 1) is :locked { fail file.error(:busy) }
 
   // It may be unlocked because it has just been taken back.
   if not is_at(path, file) { fail file.error(:busy) }
@@ -113,14 +111,13 @@ fn replace(path: Path, contents: [u8]?, change: Change) {
     draft.add(change.after)
     draft.sync()
     if read_settled(path) != contents { fail draft.error(:busy) }
-    if Disk.lock(draft.handle, unsettled_byte, 1, :exclusive) is :failed(reason) {
-      if reason is not :unsupported { fail draft.error(reason) }
-    }
   } catch error {
     _ = Disk.unlink(draft.handle)
+    _ = Disk.close(draft.handle)  // Dropping it after a failed sync would log over the screen.
     fail error
   }
 
+  _ = Disk.lock(draft.handle, unsettled_byte, 1, :exclusive)
   publish(path, draft) catch error {
     fail LateFailure { error, was_taken_back: take_back(path, draft, change) }
   }
