@@ -567,6 +567,7 @@ fn ruling_on_gel(app: HostProcess) -> Text { press(app, "")[3].cut_last(' ').1 e
 
 test "whatever another judge does during a save that fails, it's as if it was never tried"
     with scenarios {
+  run_as_written()  // The test above covers the same code with damaged inputs.
   with_sample(() => {
     (earlier, tried) = (each(Ruling.all), each(Ruling.all))
     if tried == earlier { return }
