@@ -1,10 +1,10 @@
-// A small round for the tests to share.
+// Small rounds for the tests to share.
 import system { FakeDisk }
-import extra/tui { Frame }
 import ./alternative { Alternative }
 import ./clues
 import ./contestant { Contestant }
 import ./grid { Grid }
+import ./model
 import ./puzzle { EntryId, Puzzle }
 import ./round { Round }
 import ./word_list { WordList }
@@ -56,6 +56,38 @@ pub fn round_of(solution: Str, grids: [(Str, Str)]) -> Round {
 
 pub fn small_round() -> Round { round_of(solution_text, grid_texts) }
 
+// Returns a round of the small puzzle with the names and the word list of model.tests. Each grid is
+// its nine squares.
+pub fn round_with(grids: [Text]) -> Round {
+  names = List.filled_by(grids.size, index => model.name_of(index))
+  rows = grids.map(grid => "{grid[..3]} {grid[3..6]} {grid[6..]}")
+  base = round_of(
+    solution_text,
+    List.filled_by(grids.size, index => (names[index][..], rows[index][..])),
+  )
+  words = WordList.parse(model.word_list(grids).join("\n"))
+  Round.new(base.puzzle, base.clues, base.contestants, words)
+}
+
+// Generated rounds seldom have these: an answer that's defensible in one grid of several, one with
+// more crossings than fit, and a commonest wrong answer that has two wrong letters, or a blank.
+pub const awkward_grids: List<Text> = [
+  "PPPAREBEN",
+  "PPPXXXBEN",
+  "PPP___BEN",
+  "PPPAREXXX",
+  "CATAREBEN",
+  "CATAREBEN",
+  "CATAREP_N",
+  "CATAREP_N",
+]
+
+// Makes every clue this many phrases long, at ten columns each.
+pub fn with_long_clues(round: Round, phrases: Size) -> Round {
+  clues = List.filled(round.clues.size, "and so on ".repeat(phrases))
+  Round.new(round.puzzle, clues, round.contestants, round.words)
+}
+
 pub fn entry_id(round: Round, label: Str) -> EntryId {
   round.puzzle.entries.find_where(entry => entry.label() == label) else panic("there's no {label}")
 }
@@ -71,13 +103,4 @@ pub fn disk_with_round() -> FakeDisk {
   }
 
   disk
-}
-
-// Returns the lines that have text, with single spaces and no borders.
-pub fn lines_of(frame: Frame) -> List<Text> {
-  frame.text()
-    .lines()
-    .map(line => line.chars.map(char => if char is '─'..='╿' { " " } else { "{char}" }).join(""))
-    .map(line => line.words().list().join(" "))
-    .filter(line => not line.is_empty())
 }

@@ -1,17 +1,13 @@
 // These tests run the real main on the sample round, on a simulated machine.
-import extra/term_ui as ui
 import extra/tui
 import server/scenarios { CommandResult, HostProcess, read_file, run_command, wait, write_file }
-import ./fixture
+import ./frames { lines_of, selected_row }
+import ./keyboard { down, end, escape, home, left, to_entry, to_first_page }
 import ./main
 import ./rulings { Ruling }
 
 const sample_files = embed "../sample/"
 const operands = "round words.txt rulings.txt"
-const down = "\x1b[B"
-const left = "\x1b[D"
-const home = "\x1b[H"
-const end = "\x1b[F"
 const key_names = "a accept r reject u undo"
 const solution = "TAP#SOY ERA#HUE LETTERS ##TAB## OPERATE AIR#NIL TEN#GEM"
 
@@ -47,18 +43,15 @@ fn frame_of(app: HostProcess) -> tui.Frame {
 fn press(app: HostProcess, keys: Str) -> List<Text> {
   app.type_text(keys)
   wait(1s)
-  fixture.lines_of(frame_of(app))
+  lines_of(frame_of(app))
 }
 
 // Goes to the first page, and returns the totals that c shows.
 fn totals(app: HostProcess) -> Text {
-  line = press(app, "{left.repeat(3)}c")[1]
+  line = press(app, "{to_first_page}c")[1]
   _ = press(app, left)
   line
 }
-
-// The keys that go to the first page, clear its filter, and open the entry that has this label.
-fn to_entry(label: Str) -> Text { "{left.repeat(3)}/{"\x7f".repeat(3)}{label}\r\r" }
 
 // Returns the letters of the drawn grid that are on this color. The table beside it is left out,
 // since its selected row is reversed too.
@@ -346,7 +339,7 @@ test "an alternative leads to its grids, and a name to a perfect one" with scena
     expect letters_on(app, :green) == "L" and letters_on(app, :red) == "X"
     expect press(app, "n")[0].ends_with("Ines Duarte")
 
-    expect press(app, "{left.repeat(3)}c/SATO\r")[3..6] == [
+    expect press(app, "{to_first_page}c/SATO\r")[3..6] == [
       "Contestants, after the rulings: 1 of 12",
       "Contestant Wrong Blank Forgiven Perfect",
       "Kim Sato · · · yes",
@@ -369,13 +362,11 @@ test "a grid that's opened from an answer shows what's forgiven, and keeps its f
   })
 }
 
-fn selection(app: HostProcess) -> Text {
-  ui.highlighted_text(frame_of(app)).words().list().join(" ")
-}
+fn selection(app: HostProcess) -> Text { selected_row(frame_of(app)) }
 
 // Goes to the hearings, and returns their rows.
 fn hearing_rows(app: HostProcess) -> List<Text> {
-  lines = press(app, "{left.repeat(3)}h")
+  lines = press(app, "{to_first_page}h")
   copy lines[3..lines.size - 2]
 }
 
@@ -719,7 +710,7 @@ test "the entries' filter ignores accents, and whether a quote is curly" with sc
       for query in queries.words() {
         expect press(app, "/{query}\r")[3].contains(" 1 of 22 entries")
         expect selection(app).starts_with(row)
-        _ = press(app, "\x1b")
+        _ = press(app, escape)
       }
     }
 

@@ -2,43 +2,21 @@
 import system { FakeDisk }
 import extra/tui { Frame, Style }
 import ./contestant { Contestant }
-import ./fixture { lines_of, small_round }
+import ./fixture { awkward_grids, round_with, small_round, with_long_clues }
+import ./frames { lines_of, selected_row, table_in }
+import ./keyboard {
+  backspace, click_on_list, down, end, enter, escape, home, left, right, to_entry, to_first_page,
+  up,
+}
 import ./model
 import ./puzzle { Puzzle }
 import ./results
 import ./rulings { Ruling }
+import ./session {
+  ScreenColumns, ScreenRows, Session, frame_after, screen_after, selection_after, smallest_screen,
+  styled_after, tall_screen, usual_screen,
+}
 import ./word_list { WordList }
-
-const up = "\x1b[A"
-const down = "\x1b[B"
-const right = "\x1b[C"
-const left = "\x1b[D"
-const home = "\x1b[H"
-const end = "\x1b[F"
-const enter = "\r"
-const escape = "\x1b"
-const backspace = "\x7f"
-
-fn render(round: Round, edit session: ui.Session, edit state: App, file: Path? = none) -> Frame {
-  session.render((edit provider) => with ui.View = edit provider {
-    show("final", round, file, edit state)
-  })
-}
-
-// Draws the screen after each group of keys, and returns the last.
-fn frame_after(round: Round, size: (Int, Int), groups: [Str]) -> Frame {
-  var state = App {}, session = ui.Session.new(size, looks.theme)
-  for keys in groups {
-    _ = render(round, edit session, edit state)
-    session.send_keys(keys)
-  }
-
-  render(round, edit session, edit state)
-}
-
-fn screen_after(groups: [Str]) -> List<Text> {
-  lines_of(frame_after(small_round(), (80, 24), groups))
-}
 
 test "the first page lists the most missed entries first" {
   expect screen_after([]) == [
@@ -64,11 +42,6 @@ test "blanks alone aren't previewed as a wrong answer" {
   expect lines.has("4-Across: Exist") and lines.has("Nobody wrote a wrong letter here.")
 }
 
-// Returns the row that's selected, with single spaces.
-fn selection_after(groups: [Str]) -> Text {
-  ui.highlighted_text(frame_after(small_round(), (80, 24), groups)).words().list().join(" ")
-}
-
 test "opening an entry lists its answers by frequency" {
   expect screen_after([each(enter, right)]) == [
     "final › 1-Across",
@@ -91,7 +64,7 @@ test "opening an entry lists its answers by frequency" {
 }
 
 test "the answers' headings are shortened before a verdict is cut to make room for a ruling" {
-  expect lines_of(frame_after(small_round(), (60, 16), [enter]))[4..6]
+  expect lines_of(frame_after(small_round(), smallest_screen, [enter]))[4..6]
     == ["Answer Grids Wrong Blank Verdict Ruling", "CAP 3 1 · defensible in 2 of 3 undecided"]
   expect lines_of(frame_after(small_round(), (each(66..=80), 16), [enter]))
     .has("COT 1 1 · a word, but a crossing fails undecided")
@@ -131,12 +104,6 @@ test "a crossing word that has a blank isn't listed" {
     "4A ARE A__ 1 no Exist",
     "5A BEN __X 1 no Big London bell",
   ]
-}
-
-// Returns the text that's drawn in such a style, in reading order.
-fn styled_after(groups: [Str], matches: fn(Style) -> Bool) -> Text {
-  runs = frame_after(small_round(), (80, 24), groups).runs().flat_map(row => row)
-  runs.filter(run => matches(run.style)).map(run => run.text).join(" ").words().list().join(" ")
 }
 
 test "a word's wrong letters are red and underlined on each page, and its blanks are yellow" {
@@ -245,27 +212,23 @@ test "a perfect grid can be opened" {
 }
 
 test "long details leave room for the list, and can be scrolled to their end" {
-  base = small_round()
-  clues = List.filled(base.clues.size, "and so on ".repeat(200))
-  round = Round.new(base.puzzle, clues, base.contestants, base.words)
-  opened = lines_of(frame_after(round, (80, 24), [enter, enter, enter]))
+  round = with_long_clues(small_round(), 200)
+  opened = lines_of(frame_after(round, usual_screen, [enter, enter, enter]))
   expect opened.has("B E N 1A CAP defensible: 1A CAP, 3D PEN") and not opened.has("Solution: CAT")
 
-  scrolled = lines_of(frame_after(round, (80, 24), [enter, enter, enter, "\t", end]))
+  scrolled = lines_of(frame_after(round, usual_screen, [enter, enter, enter, "\t", end]))
   expect scrolled.has("Solution: CAT")
 }
 
 test "a long clue leaves room for the answers and the grids" {
-  base = small_round()
-  clues = List.filled(base.clues.size, "and so on ".repeat(200))
-  round = Round.new(base.puzzle, clues, base.contestants, base.words)
-  expect table_in(frame_after(round, (80, 24), [enter]), "Answers given").size == 3
-  expect table_in(frame_after(round, (80, 24), [enter, enter]), "Grids that have it").size == 3
+  round = with_long_clues(small_round(), 200)
+  expect table_in(frame_after(round, usual_screen, [enter]), "Answers given").size == 3
+  expect table_in(frame_after(round, usual_screen, [enter, enter]), "Grids that have it").size == 3
 }
 
 test "many crossing words leave room for the grids on a short screen" {
   frame = frame_after(round_with(awkward_grids), (80, 16), ["sss", enter, enter])
-  expect ui.highlighted_text(frame).contains("No.0")
+  expect selected_row(frame).contains("No.0")
 }
 
 test "keys that are typed ahead all count" {
@@ -295,8 +258,6 @@ test "a filter is kept by Enter, and outlasts a visit to an entry" {
   expect listed_after(["/are\r", "/", " down"]) == "2D"
 }
 
-const click_on_list = "\x1b[<0;10;7M\x1b[<0;10;7m"
-
 test "a filter can still be typed and kept after Tab or a click on the list" {
   lines = screen_after(["/ar", each("\t", click_on_list), "e", enter])
   expect lines.has("Filter: are") and lines.last()?.ends_with("q quit") == true
@@ -323,11 +284,9 @@ test "the title says which order the list is in" {
 
 test "q quits from every page, but not while a filter is typed" {
   typed = each(ways_in)
-  round = small_round()
-  var state = App {}, session = ui.Session.new((80, 24), looks.theme)
-  session.send_keys("{typed}q")
-  _ = render(round, edit session, edit state)
-  expect session.has_quit() == not typed.ends_with("/")
+  var session = Session.new(small_round(), usual_screen)
+  _ = session.draw_after("{typed}q")
+  expect session.screen.has_quit() == not typed.ends_with("/")
 }
 
 test "d keeps the list to defensible entries, and s goes round the orders" {
@@ -345,68 +304,48 @@ test "a changed list starts at its top" {
 const ways_in: List<Str> = ["", "/", "\r", "\r\r", "\r\r\r", "h", "h\r", "h\r\r", "c", "c/", "c\r"]
 
 test "no keys or clicks lead to a page that can't be drawn" (choices: List<u8>) {
-  round = small_round()
-  var state = App {}, session = ui.Session.new((60, 16), looks.theme)
-  session.send_keys(each(ways_in))
-  _ = render(round, edit session, edit state)
+  var session = Session.new(small_round(), smallest_screen)
+  _ = session.draw_after(each(ways_in))
   for choice in choices.first_items(60) {
-    events = session.active_events()
-    session.send_event(events[choice % events.size])
-    expect render(round, edit session, edit state).text().starts_with("final")
-    expect state.page is :entries | :roster or not state.is_typing_query
+    events = session.screen.active_events()
+    session.screen.send_event(events[choice % events.size])
+    expect session.draw().text().starts_with("final")
+    expect session.state.page is :entries | :roster or not session.state.is_typing_query
   }
 }
 
 // Types the keys, and then makes some of the moves that each screen listens for, other than q.
-fn wander(round: Round, keys: Str, choices: [u8]) -> (ui.Session, App) {
-  var state = App {}, session = ui.Session.new((60, 16), looks.theme)
-  session.send_keys(keys)
-  _ = render(round, edit session, edit state)
+fn wander(keys: Str, choices: [u8]) -> Session {
+  var session = Session.new(small_round(), smallest_screen)
+  _ = session.draw_after(keys)
   for choice in choices.first_items(20) {
-    events = session.active_events().filter(event => event is not :key(:char('q'), _))
-    session.send_event(events[choice % events.size])
-    _ = render(round, edit session, edit state)
+    events = session.screen.active_events().filter(event => event is not :key(:char('q'), _))
+    session.screen.send_event(events[choice % events.size])
+    _ = session.draw()
   }
 
-  (session, state)
+  session
 }
 
 fn typed_size(state: App) -> Int { state.listing.query.size + state.name_query.size }
 
 test "after any keys or clicks, q either quits or is typed into the filter" (choices: List<u8>) {
-  round = small_round()
-  var (session, state) = wander(round, each(ways_in), choices)
-  (was_typing, size_before) = (state.is_typing_query, typed_size(state))
-  session.send_keys("q")
-  _ = render(round, edit session, edit state)
-  expect session.has_quit() == not was_typing
-  expect typed_size(state) == size_before + if was_typing { 1 } else { 0 }
+  var session = wander(each(ways_in), choices)
+  (was_typing, size_before) = (session.state.is_typing_query, typed_size(session.state))
+  _ = session.draw_after("q")
+  expect session.screen.has_quit() == not was_typing
+  expect typed_size(session.state) == size_before + if was_typing { 1 } else { 0 }
 }
 
 test "in any table, the underlined letters are just the wrong ones" (choices: List<u8>) {
-  round = small_round()
-  var (session, state) = wander(round, each(ways_in), choices)
-  for row in render(round, edit session, edit state).runs() {
+  var session = wander(each(ways_in), choices)
+  for row in session.draw().runs() {
     border = row.find_where(run => run.text.contains("│")) else continue
     for run in row[border..] {
       is_wrong_letter = run.style.color == :red and run.text.chars.any(char => char is 'A'..='Z')
       expect run.style.underline == is_wrong_letter
     }
   }
-}
-
-// Returns the rows of the table in the panel that has this title, with single spaces.
-fn table_in(frame: Frame, title: Str) -> List<Text> {
-  lines = frame.text().lines().map(line => "{line}")
-  top = lines.find_where(line => line.contains("╭ {title}")) else return []
-  var rows = List<Text>()
-  for line in lines[top + 2..] {
-    without_scroll_bar = line.replace("┃", " ")
-    inside = without_scroll_bar.split_text("│").get(1) else break
-    if not inside.is_blank() { rows.push(inside.words().list().join(" ")) }
-  }
-
-  rows
 }
 
 // Cuts the verdict that follows a row's first cells down to whether it's defensible.
@@ -432,19 +371,6 @@ fn grid_with(slips: Slips) -> Text {
   for (position, slip) in slips { squares[position % 9] = slip.symbol }
   squares.join("")
 }
-
-fn round_with(grids: [Text]) -> Round {
-  names = List.filled_by(grids.size, index => model.name_of(index))
-  rows = grids.map(grid => "{grid[..3]} {grid[3..6]} {grid[6..]}")
-  base = fixture.round_of(
-    fixture.solution_text,
-    List.filled_by(grids.size, index => (names[index][..], rows[index][..])),
-  )
-  words = WordList.parse(model.word_list(grids).join("\n"))
-  Round.new(base.puzzle, base.clues, base.contestants, words)
-}
-
-const tall_screen = (80, 40)
 
 fn check_first_page(grids: [Text]) {
   round = round_with(grids)
@@ -510,19 +436,6 @@ test "the pages on the way to a grid have a plain model's figures" (
   )
 }
 
-// Generated rounds seldom have these: an answer that's defensible in one grid of several, one with
-// more crossings than fit, and a commonest wrong answer that has two wrong letters, or a blank.
-const awkward_grids: List<Text> = [
-  "PPPAREBEN",
-  "PPPXXXBEN",
-  "PPP___BEN",
-  "PPPAREXXX",
-  "CATAREBEN",
-  "CATAREBEN",
-  "CATAREP_N",
-  "CATAREP_N",
-]
-
 test "every page of an awkward round has the model's figures" {
   check_first_page(awkward_grids)
   for row in 0..model.clues.size {
@@ -530,20 +443,15 @@ test "every page of an awkward round has the model's figures" {
   }
 }
 
-type ScreenColumns = Int where 60 <= it <= 200
-type ScreenRows = Int where 16 <= it <= 60
-
 test "each page shows its selected row and its keys, whatever the clue and the screen" (
   columns: ScreenColumns,
   rows: ScreenRows,
   clue_length: u8,
 ) {
-  base = round_with(awkward_grids)
-  clues = List.filled(base.clues.size, "and so on ".repeat(clue_length))
-  round = Round.new(base.puzzle, clues, base.contestants, base.words)
+  round = with_long_clues(round_with(awkward_grids), clue_length)
   for depth, selected in ["1A CAT", "PPP 4", "No.0 3", "1A PPP"] {
     frame = frame_after(round, (columns, rows), ["sss", enter.repeat(depth)])
-    expect ui.highlighted_text(frame).words().list().join(" ").contains(selected)
+    expect selected_row(frame).contains(selected)
     expect frame.text().contains("q quit")
   }
 }
@@ -571,7 +479,7 @@ test "alternatives that tie go by their squares, and then by their letters" {
 test "the hearings open even if no entry matches, or if there are none" {
   expect screen_after(["/zzz\r", "h"])[0] == "final › Hearings"
   expect screen_after(["/", "h"]).has("Filter: h")
-  expect lines_of(frame_after(round_with(["CAT___BEN"]), (80, 24), ["h", enter, "a"]))
+  expect lines_of(frame_after(round_with(["CAT___BEN"]), usual_screen, ["h", enter, "a"]))
     .has("No entry has a wrong letter.")
 }
 
@@ -593,7 +501,7 @@ test "c lists every contestant, below the round's totals" {
 }
 
 fn names_after(groups: [Str]) -> Text {
-  rows = table_in(frame_after(small_round(), (80, 24), groups), "Contestants")
+  rows = table_in(frame_after(small_round(), usual_screen, groups), "Contestants")
   rows.map(row => "{row.cut(' ').0}").join(" ")
 }
 
@@ -642,7 +550,7 @@ test "a grid that has an alternative opens on that" {
 }
 
 test "a perfect contestant's grid lists all the entries" {
-  frame = frame_after(small_round(), (80, 24), ["c/eli\r", enter])
+  frame = frame_after(small_round(), usual_screen, ["c/eli\r", enter])
   expect table_in(frame, "Entries").map(row => row[..2]) == ["1A", "4A", "5A", "1D", "2D", "3D"]
 }
 
@@ -661,7 +569,7 @@ test "n and p step through the list of contestants that a grid came from, and st
 // Makes each ruling by its key, on the alternative in that row, and then reads the new pages.
 fn check_rulings(grids: [Text], steps: [(u8, Ruling)]) {
   (round, alternatives) = (round_with(grids), model.alternatives(grids, Map()))
-  var keys = "sssh", made = Map<Text, Text>()
+  var keys = "h", made = Map<Text, Text>()
   for (choice, ruling) in if alternatives.is_empty() { [] } else { steps } {
     row = choice % alternatives.size
     keys += "{home}{down.repeat(row)}{ruling.name[..1]}"
@@ -671,41 +579,32 @@ fn check_rulings(grids: [Text], steps: [(u8, Ruling)]) {
   check_ruled_pages(grids, round, keys, made)
 }
 
-// The keys have to sort the entries by number, make these rulings, and end on the hearings page.
+// The keys have to make these rulings, and end on the hearings page.
 fn check_ruled_pages(grids: [Text], round: Round, keys: Str, made: Map<Text, Text>) {
-  var state = App {}, session = ui.Session.new(tall_screen, looks.theme)
-  expect table_in(press(round, edit session, edit state, keys), "Hearings")
-    == model.hearing_rows(grids, made)
+  var session = Session.new(round, tall_screen, "rulings.txt")
+  expect table_in(session.draw_after(keys), "Hearings") == model.hearing_rows(grids, made)
   for row, each in model.alternatives(grids, made) {
-    holders = press(round, edit session, edit state, "{home}{down.repeat(row)}{enter}")
+    holders = session.draw_after("{home}{down.repeat(row)}{enter}")
     expect table_in(holders, "Contestants") == model.contestant_rows(grids, made, each)
-    _ = press(round, edit session, edit state, left)
+    _ = session.draw_after(left)
   }
 
-  everyone = press(round, edit session, edit state, "{left}c")
+  everyone = session.draw_after("{left}c")
   rows = model.contestant_rows(grids, made, model.solution)
   expect lines_of(everyone)[1] == model.ruled_totals_line(grids, made)
   expect table_in(everyone, "Contestants") == rows
-  expect results.as_csv(round, state.rulings).lines()[1..].join("\n")
+  expect results.as_csv(round, session.state.rulings).lines()[1..].join("\n")
     == rows.join("\n").replace("·", "0").replace(" ", ",")
 
   for index, grid in grids {
-    drawn = press(round, edit session, edit state, if index == 0 { enter } else { "n" })
+    drawn = session.draw_after(if index == 0 { enter } else { "n" })
     expect green_squares(drawn) == model.forgiven(grid, made)
   }
 
-  for row, clue in model.clues {
-    listed = press(round, edit session, edit state, to_entry(row))
+  for clue in model.clues {
+    listed = session.draw_after(to_entry(clue.label))
     expect table_in(listed, "Answers given") == model.answer_rows(grids, clue, made)
   }
-}
-
-// Goes from any page to the answers for this row of the clues. They have to be sorted by number.
-fn to_entry(row: Size) -> Text { "{left.repeat(3)}{home}{down.repeat(row)}{enter}" }
-
-fn press(round: Round, edit session: ui.Session, edit state: App, keys: Str) -> Frame {
-  session.send_keys(keys)
-  render(round, edit session, edit state, "rulings.txt")
 }
 
 // Returns the positions that are green in a drawn grid of the small puzzle.
@@ -729,13 +628,12 @@ data AnswerStep { entry: u8, giver: u8, is_on_own_page: Bool, ruling: Ruling }
 type AnswerSteps = List<AnswerStep> where it.size <= 12
 
 fn check_answer_rulings(grids: [Text], steps: [AnswerStep]) {
-  var keys = "sss", made = Map<Text, Text>()
+  var keys = "", made = Map<Text, Text>()
   for step in steps {
-    clue_row = step.entry % model.clues.size
-    clue = model.clues[clue_row]
+    clue = model.clues[step.entry % model.clues.size]
     word = clue.word(grids[step.giver % grids.size])
     row = model.answers(grids, clue).find(word) else panic("its answer is listed")
-    keys += "{to_entry(clue_row)}{home}{down.repeat(row)}"
+    keys += "{to_entry(clue.label)}{home}{down.repeat(row)}"
     if step.is_on_own_page { keys += enter }
     keys += step.ruling.name[..1]
     if model.ruling_on(clue, word, made) is not none {
@@ -743,7 +641,7 @@ fn check_answer_rulings(grids: [Text], steps: [AnswerStep]) {
     }
   }
 
-  check_ruled_pages(grids, round_with(grids), "{keys}{left}{left}h", made)
+  check_ruled_pages(grids, round_with(grids), "{keys}{to_first_page}h", made)
 }
 
 test "after any rulings on answers, the pages and the results have a plain model's figures" (
@@ -776,27 +674,24 @@ test "every choice among overlapping alternatives has the model's figures"
 
 test "a ruling changes nothing else on an answer's page"
     with Fs, Disk, FileInfo, FileControl = FakeDisk.new() {
-  round = small_round()
-  var state = App {}, session = ui.Session.new((80, 24), looks.theme)
-  before = press(round, edit session, edit state, "{enter}{enter}").text()
+  var session = Session.new(small_round(), usual_screen, "rulings.txt")
+  before = session.draw_after("{enter}{enter}").text()
   ruling = each(Ruling.accepted, Ruling.rejected)
-  expect press(round, edit session, edit state, ruling.name[..1]).text()
-    == before.replace("undecided", ruling.name)
+  expect session.draw_after(ruling.name[..1]).text() == before.replace("undecided", ruling.name)
 }
 
 test "no key but a ruling's changes a file" (choices: List<u8>)
     with Fs, Disk, FileInfo, FileControl = FakeDisk.new() {
-  round = small_round()
-  var state = App {}, session = ui.Session.new((60, 16), looks.theme)
-  _ = press(round, edit session, edit state, each(ways_in))
+  var session = Session.new(small_round(), smallest_screen, "rulings.txt")
+  _ = session.draw_after(each(ways_in))
   for choice in choices.first_items(20) {
-    events = session.active_events()
+    events = session.screen.active_events()
     event = events[choice % events.size]
-    is_ruling =
-      state.page is :hearings | :answers | :crossings and event is :key(:char('a' | 'r' | 'u'), _)
+    is_ruling = session.state.page is :hearings | :answers | :crossings
+      and event is :key(:char('a' | 'r' | 'u'), _)
     changes_before = Fs.changes_tried
-    session.send_event(event)
-    _ = render(round, edit session, edit state, "rulings.txt")
+    session.screen.send_event(event)
+    _ = session.draw()
     expect is_ruling or Fs.changes_tried == changes_before
   }
 }
@@ -807,7 +702,7 @@ test "each new page shows its selected row and its keys on any screen" (
 ) {
   for (keys, selected) in [("ha", "1A CAP"), ("h\r", "Abe"), ("c/g\r", "Gus"), ("c\r", "1A CAP")] {
     frame = frame_after(small_round(), (columns, rows), [keys])
-    expect ui.highlighted_text(frame).words().list().join(" ").contains(selected)
+    expect selected_row(frame).contains(selected)
     expect frame.text().contains("q quit")
   }
 }
@@ -855,11 +750,10 @@ test "an answer that's only blanks and right letters has no ruling, and the keys
 
 test "a ruling leaves the judge in the same row of either table on an answer's page"
     with Fs, Disk, FileInfo, FileControl = FakeDisk.new() {
-  round = small_round()
   (keys, selected) = each((down, "Cyd"), ("\t{down}", "PEX"))
-  var state = App {}, session = ui.Session.new((60, 16), looks.theme)
-  frame = press(round, edit session, edit state, "{enter}{enter}{keys}r")
-  expect frame.text().contains("Ruling: rejected") and ui.highlighted_text(frame).contains(selected)
+  var session = Session.new(small_round(), smallest_screen, "rulings.txt")
+  frame = session.draw_after("{enter}{enter}{keys}r")
+  expect frame.text().contains("Ruling: rejected") and selected_row(frame).contains(selected)
 }
 
 type NameLength = Int where 1 <= it <= 200
@@ -874,13 +768,11 @@ test "a failed ruling leaves room for the selected row, its ruling, the reason a
 }
 
 test "a failed ruling fits the smallest screen, however long the clue and the file's name" {
-  check_failed_ruling((60, 16), each(0, 100), each(1, 50, 100, 150, 200))
+  check_failed_ruling(smallest_screen, each(0, 100), each(1, 50, 100, 150, 200))
 }
 
-fn check_failed_ruling(size: (Int, Int), clue_length: Int, name_length: Int) {
-  base = round_with(awkward_grids)
-  clues = List.filled(base.clues.size, "and so on ".repeat(clue_length))
-  round = Round.new(base.puzzle, clues, base.contestants, base.words)
+fn check_failed_ruling(size: (Int, Int), clue_length: Size, name_length: Int) {
+  round = with_long_clues(round_with(awkward_grids), clue_length)
   name = "r".repeat(name_length)
   var disk = FakeDisk.new()
   disk.files[name] = []
@@ -890,11 +782,10 @@ fn check_failed_ruling(size: (Int, Int), clue_length: Int, name_length: Int) {
       ("sss\r\r{down}a", "No.1 6"),
       ("sss\r\r{end}a", "No.3 6"),
     ] {
-      var state = App {}, session = ui.Session.new(size, looks.theme)
-      session.send_keys(keys)
-      frame = render(round, edit session, edit state, "./{name}")
+      var session = Session.new(round, size, "./{name}")
+      frame = session.draw_after(keys)
       lines = lines_of(frame)
-      expect ui.highlighted_text(frame).words().list().join(" ").contains(selected)
+      expect selected_row(frame).contains(selected)
       expect lines[..lines.size - 2].join(" ").ends_with("it isn't a rulings file.")
       expect lines[lines.size - 2] == "a accept r reject u undo Ruling: undecided"
       expect frame.text().contains("q quit")
@@ -906,22 +797,22 @@ fn check_failed_ruling(size: (Int, Int), clue_length: Int, name_length: Int) {
 fn round_with_long_words(side: Size) -> Round {
   puzzle = Puzzle.new(fixture.grid_of("{"A".repeat(side)} ".repeat(side)))
   grid = fixture.grid_of("{"B".repeat(side)} ".repeat(side))
-  clues = List.filled(puzzle.entries.size, "and so on ".repeat(100))
-  Round.new(puzzle, clues, [Contestant.new("Ann", grid, puzzle.solution)], WordList.parse("a"))
+  ann = Contestant.new("Ann", grid, puzzle.solution)
+  Round.new(puzzle, List.filled(puzzle.entries.size, ""), [ann], WordList.parse("a"))
 }
 
 test "the message that rulings have changed fits the smallest screen, however long their words"
     with Fs, Disk, FileInfo, FileControl = FakeDisk.new() {
-  round = round_with_long_words(each(3, 15, 21, 25, 30))
+  round = with_long_clues(round_with_long_words(each(3, 15, 21, 25, 30)), 100)
   (keys, selected) = each(("", "BBB"), (enter, "Ann"), ("{left}h", "1A BBB"))
-  var state = App {}, session = ui.Session.new((60, 16), looks.theme)
-  _ = press(round, edit session, edit state, "{enter}a")
+  var session = Session.new(round, smallest_screen, "rulings.txt")
+  _ = session.draw_after("{enter}a")
   older = copy Fs.files["rulings.txt"]
-  _ = press(round, edit session, edit state, "{left}{down}{enter}r")
+  _ = session.draw_after("{left}{down}{enter}r")
   Fs.files["rulings.txt"] = older
 
-  frame = press(round, edit session, edit state, "{to_entry(0)}{keys}r")
+  frame = session.draw_after("{to_entry("1A")}{keys}r")
   shown = lines_of(frame).join(" ")
   expect shown.contains("1 ruling has changed in the file. ") and shown.contains(" was rejected.")
-  expect ui.highlighted_text(frame).contains(selected) and shown.contains("q quit")
+  expect selected_row(frame).contains(selected) and shown.contains("q quit")
 }
