@@ -1,0 +1,45 @@
+import ./fixture { small_round }
+import ./frames { table_in }
+import ./keyboard { backspace, down, end, enter, escape, left }
+import ./session { frame_after, screen_after, selection_after, usual_screen }
+
+fn names_after(groups: [Str]) -> Text {
+  rows = table_in(frame_after(small_round(), usual_screen, groups), "Contestants")
+  rows.map(row => "{row.cut(' ').0}").join(" ")
+}
+
+test "c lists every contestant, below the round's totals" {
+  expect screen_after(["c"]) == [
+    "final › Contestants",
+    "In all: 6 wrong, 4 blank, 0 forgiven, 2 perfect.",
+    "Contestants, after the rulings: 7 of 7",
+    "Contestant Wrong Blank Forgiven Perfect",
+    "Abe 2 · · no",
+    "Bea 1 · · no",
+    "Cyd 1 · · no",
+    "Dov 1 · · no",
+    "Eli · · · yes",
+    "Fay · · · yes",
+    "Gus 1 4 · no",
+    "/ filter enter grid escape back q quit",
+  ]
+}
+
+test "the filter finds any part of a name in either case, and leaves the totals alone" {
+  expect names_after(["c/", each("be", "BE")]) == "Abe Bea"
+  expect screen_after(["c/be"])[1] == screen_after(["c"])[1]
+  expect screen_after(["c/", "hq", enter, enter]).has("No name matches.")
+  expect selection_after(["c", end, "/e", enter]).starts_with("Abe")
+}
+
+test "Escape clears a name before it goes back, and no other key goes back while one is typed" {
+  expect names_after([each("c/be", "c/be\r"), escape]) == names_after(["c"])
+  expect screen_after(["c/", left, backspace])[0] == "final › Contestants"
+  expect names_after(["c/be\r", left, "c"]) == names_after(["c"])
+}
+
+test "Enter on an alternative lists those who have it" {
+  expect screen_after(["h", enter])[0] == "final › Hearings › 1A CAP, 3D PEN"
+  expect names_after(["h", enter]) == "Abe Bea Cyd"
+  expect names_after(["h", down, enter]) == "Abe Gus"
+}
