@@ -1,97 +1,12 @@
 // These tests run the real main on the sample round, on a simulated machine.
-import extra/tui
 import server/scenarios { CommandResult, HostProcess, read_file, run_command, wait, write_file }
-import ./frames { lines_of, selected_row }
-import ./keyboard { down, end, escape, home, left, to_entry, to_first_page }
-import ./main
+import ./keyboard { down, end, enter, escape, home, left, to_entry, to_first_page }
 import ./rulings { Ruling }
-
-const sample_files = embed "../sample/"
-const operands = "round words.txt rulings.txt"
-const key_names = "a accept r reject u undo"
-const solution = "TAP#SOY ERA#HUE LETTERS ##TAB## OPERATE AIR#NIL TEN#GEM"
-
-fn with_sample(scene: fn()) {
-  scenarios.run(main.main, autostart: false, files: sample_files, scene)
+import ./sample {
+  decided, has_message, hearing_rows, key_names, letters_on, open, operands, press, quit, refusal,
+  replace_in, results, results_with_gel, rule, saved_rulings, selection, solution, text_of, totals,
+  with_sample, write_grid,
 }
-
-fn write_grid(path: Str, rows: Str) { write_file("round/{path}.txt", rows.replace(" ", "\n")) }
-
-fn results(arguments: Str = operands) -> List<Text> {
-  printed = run_command("{arguments} --results")
-  expect printed.exit_code == 0 and printed.stderr == ""
-  printed.stdout.lines().map(line => "{line}")
-}
-
-fn refusal(message: Str) -> CommandResult {
-  CommandResult { exit_code: 1, stderr: "wrong_squares: {message}\n" }
-}
-
-fn open(arguments: Str = operands) -> HostProcess {
-  app = scenarios.start_command(arguments, has_terminal: true)
-  wait(1s)
-  app
-}
-
-fn frame_of(app: HostProcess) -> tui.Frame {
-  var pane = tui.Pane.new(80, 24, 0)
-  _ = pane.push(app.terminal_output().bytes)
-  pane.frame(0)
-}
-
-// Types the keys, and returns the screen's lines.
-fn press(app: HostProcess, keys: Str) -> List<Text> {
-  app.type_text(keys)
-  wait(1s)
-  lines_of(frame_of(app))
-}
-
-// Goes to the first page, and returns the totals that c shows.
-fn totals(app: HostProcess) -> Text {
-  line = press(app, "{to_first_page}c")[1]
-  _ = press(app, left)
-  line
-}
-
-// Returns the letters of the drawn grid that are on this color. The table beside it is left out,
-// since its selected row is reversed too.
-fn letters_on(app: HostProcess, color: tui.Color) -> Text {
-  runs = frame_of(app).runs().flat_map(row => {
-    copy row[..row.find_where(run => run.text.contains("│")) else row.size]
-  })
-
-  marked = runs.filter(run => run.style.reverse and run.style.color == color)
-  marked.map(run => run.text).join("").replace(" ", "")
-}
-
-fn quit(app: HostProcess) {
-  app.type_text("q")
-  expect app.wait_for_exit(1s) == 0
-}
-
-// Runs the program to type these keys on the hearings page.
-fn rule(keys: Str) {
-  app = open()
-  _ = press(app, "h{keys}")
-  quit(app)
-}
-
-const results_with_gel = """
-  Contestant,Wrong,Blank,Forgiven,Perfect
-  Ada Okafor,0,0,0,yes
-  Ben Ortiz,0,0,1,yes
-  Carmen Liu,0,0,1,yes
-  Dev Patel,0,0,0,yes
-  Edith Marsh,1,0,1,no
-  Farid Aziz,1,0,1,no
-  Greta Lund,1,0,0,no
-  Hugo Brandt,2,0,0,no
-  Ines Duarte,0,0,1,yes
-  Jon Achebe,0,4,1,no
-  Kim Sato,0,0,0,yes
-  Lou Whitby,1,5,0,no
-
-  """
 
 test "the results are printed with no terminal" with scenarios {
   with_sample(() => {
@@ -206,9 +121,8 @@ test "a ruling outlasts changes to the grids, the word list and the clues" with 
   with_sample(() => {
     rule("{down}a")
     write_grid("grids/Edith Marsh", solution.replace("GEM", "GEL"))
-    for (path, was, now) in [("words.txt", "gap\n", ""), ("round/clues.txt", "Shade", "Tint")] {
-      write_file(path, (read_file(path) else panic("it's in the sample")).replace(was, now))
-    }
+    replace_in("words.txt", "gap\n", "")
+    replace_in("round/clues.txt", "Shade", "Tint")
 
     app = open()
     expect press(app, "h")[7] == "1A GAP, 1D GEL no 0 accepted"
@@ -362,16 +276,6 @@ test "a grid that's opened from an answer shows what's forgiven, and keeps its f
   })
 }
 
-fn selection(app: HostProcess) -> Text { selected_row(frame_of(app)) }
-
-// Goes to the hearings, and returns their rows.
-fn hearing_rows(app: HostProcess) -> List<Text> {
-  lines = press(app, "{to_first_page}h")
-  copy lines[3..lines.size - 2]
-}
-
-fn decided(rows: [Text]) -> List<Text> { rows.filter(row => not row.ends_with("undecided")) }
-
 test "accepting an answer in its entry's list is the same as accepting its hearing" with scenarios {
   with_sample(() => {
     app = open()
@@ -497,7 +401,7 @@ test "a ruling on an answer that can't be saved isn't made" with scenarios {
 test "a rulings file isn't taken for the word list" with scenarios {
   with_sample(() => {
     rule("a")
-    saved = read_file("rulings.txt") else panic("it wasn't saved")
+    saved = text_of("rulings.txt")
     write_file(
       "copy.txt",
       each<Text>(saved, "\u{feff}{saved.replace("\n", "\r\n")}", saved.cut_text("Checksum").0),
@@ -514,7 +418,7 @@ test "a rulings file isn't taken for the word list" with scenarios {
 
 test "a word list may have a rulings file's other lines" with scenarios {
   with_sample(() => {
-    words = read_file("words.txt") else panic("it's in the sample")
+    words = text_of("words.txt")
     write_file("words.txt", "Rulings:\naccepted\n{words}")
     app = open()
     expect press(app, "").has("19A GEM It may be set 7 6 1 5")
@@ -603,10 +507,6 @@ test "nothing waits over five seconds for a save that has stalled" with scenario
   })
 }
 
-fn has_message(lines: [Text]) -> Bool {
-  ["can't be saved", "changed"].any(words => lines.join(" ").contains(words))
-}
-
 test "u undoes a ruling that this judge hasn't seen" with scenarios {
   with_sample(() => {
     (first, second) = (open(), open())
@@ -639,7 +539,7 @@ test "a judge is told when an older copy of the file has dropped rulings" with s
   with_sample(() => {
     app = open()
     _ = press(app, "ha")
-    older = read_file("rulings.txt") else panic("it wasn't saved")
+    older = text_of("rulings.txt")
     _ = press(app, "{down}a{down}{down}r")
     write_file("rulings.txt", older)
 
@@ -663,14 +563,6 @@ test "a judge is told when an older copy of the file has dropped rulings" with s
   })
 }
 
-fn saved_rulings() -> List<Text> {
-  saved = read_file("rulings.txt") else panic("there's no rulings file")
-  saved.lines()
-    .map(line => "{line}")
-    .filter(line => line.cut(' ').0 is "accepted" | "rejected")
-    .sorted()
-}
-
 test "a judge is told of no ruling but those that they had, and didn't ask to change"
     with scenarios {
   with_sample(() => {
@@ -692,10 +584,6 @@ test "a judge is told of no ruling but those that they had, and didn't ask to ch
       == ["accepted 19A GEL, 15D ELL", "rejected 11A TAP, 4D SHEPANG", "rejected 1A RAP, 1D REL"]
     for app in [first, second] { quit(app) }
   })
-}
-
-fn replace_in(path: Str, was: Str, now: Str) {
-  write_file(path, (read_file(path) else panic("it's in the sample")).replace(was, now))
 }
 
 test "the entries' filter ignores accents, and whether a quote is curly" with scenarios {
