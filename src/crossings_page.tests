@@ -1,8 +1,10 @@
 import system { FakeDisk }
+import server/scenarios { read_file }
 import ./fixture { awkward_grids, round_with, small_round }
 import ./frames { selected_row, table_in }
-import ./keyboard { down, end, enter, escape }
+import ./keyboard { down, end, enter, escape, to_entry }
 import ./rulings { Ruling }
+import ./sample { key_names, letters_on, open, press, quit, results, selection, with_sample }
 import ./session {
   Session, frame_after, screen_after, selection_after, smallest_screen, tall_screen, usual_screen,
 }
@@ -90,4 +92,36 @@ test "a ruling leaves the judge in the same row of either table on an answer's p
   var session = Session.new(small_round(), smallest_screen, "rulings.txt")
   frame = session.draw_after("{enter}{enter}{keys}r")
   expect frame.text().contains("Ruling: rejected") and selected_row(frame).contains(selected)
+}
+
+test "an answer that isn't listed can be accepted on its own page" with scenarios {
+  with_sample(() => {
+    app = open()
+    shown = press(app, "{to_entry("1A")}\r{down}a")
+    expect shown[0].ends_with("1-Across › RAP") and shown.has("{key_names} Ruling: accepted")
+    expect selection(app).starts_with("Hugo Brandt")
+    _ = press(app, "\r")
+    expect letters_on(app, :green) == "R" and letters_on(app, :red) == "P"
+    quit(app)
+    expect results().has("Greta Lund,0,0,1,yes") and results().has("Hugo Brandt,1,0,1,no")
+  })
+}
+
+test "a ruling on an answer that can't be saved isn't made" with scenarios {
+  with_sample(() => {
+    app = open()
+    _ = press(app, "{to_entry("19A")}a")
+    saved = read_file("rulings.txt")
+    scenarios.set_disk_fault(:full)
+    shown = press(app, "{to_entry("1A")}{end}\ra")
+    expect shown[0].ends_with("1-Across › GAP") and shown.has("{key_names} Ruling: undecided")
+    expect shown.join(" ")
+      .contains("can't be saved, so it wasn't made. rulings.txt: the disk is full")
+
+    scenarios.set_disk_fault(:ok)
+    expect read_file("rulings.txt") == saved and results().has("Ben Ortiz,0,0,1,yes")
+    retried = press(app, "a")
+    expect retried.has("{key_names} Ruling: accepted") and not retried.join(" ").contains("can't")
+    quit(app)
+  })
 }

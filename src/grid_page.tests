@@ -1,6 +1,8 @@
+import server/scenarios
 import ./fixture { small_round, with_long_clues }
 import ./frames { lines_of, table_in }
-import ./keyboard { down, end, enter, escape }
+import ./keyboard { down, end, enter, escape, left }
+import ./sample { letters_on, open, press, quit, with_sample }
 import ./session { frame_after, screen_after, selection_after, styled_after, usual_screen }
 
 test "opening a grid shows it, with every entry that it missed" {
@@ -84,4 +86,17 @@ test "n and p step through the list of contestants that a grid came from, and st
   )
   expect screen_after([list, enter, typed])[0].ends_with("› {name}")
   expect selection_after([list, enter, typed, escape]).starts_with(name)
+}
+
+test "a grid that's opened from an answer shows what's forgiven, and keeps its figures"
+    with scenarios {
+  with_sample(() => {
+    app = open()
+    shown = press(app, "ha{left}\r\r\r")
+    expect shown[1] == "Ben Ortiz: 1 wrong square, 0 blank squares. Grid 1 of 6."
+    expect shown[2].ends_with("1 square forgiven")
+      and shown.any(line => line.contains("defensible"))
+    expect letters_on(app, :green) == "L" and letters_on(app, :red) == ""
+    quit(app)
+  })
 }

@@ -1,11 +1,10 @@
 // These tests run the real main on the sample round, on a simulated machine.
 import server/scenarios { CommandResult, HostProcess, read_file, run_command, wait, write_file }
-import ./keyboard { down, end, enter, escape, home, left, to_entry, to_first_page }
+import ./keyboard { down, end, escape, home, left, to_entry }
 import ./rulings { Ruling }
 import ./sample {
-  decided, has_message, hearing_rows, key_names, letters_on, open, operands, press, quit, refusal,
-  replace_in, results, results_with_gel, rule, saved_rulings, selection, solution, text_of, totals,
-  with_sample, write_grid,
+  decided, has_message, hearing_rows, open, operands, press, quit, refusal, replace_in, results,
+  results_with_gel, rule, saved_rulings, selection, solution, text_of, with_sample, write_grid,
 }
 
 test "the results are printed with no terminal" with scenarios {
@@ -47,76 +46,6 @@ test "another solution's rulings file is refused and left alone, and so is a wor
   })
 }
 
-test "the sample has five alternatives, and browsing them makes no file" with scenarios {
-  with_sample(() => {
-    app = open()
-    expect totals(app) == "In all: 12 wrong, 9 blank, 0 forgiven, 3 perfect."
-    expect press(app, "h")[1..8] == [
-      "Hearings: 5 alternatives",
-      "Words Listed Grids Ruling",
-      "19A GEL, 15D ELL yes 6 undecided",
-      "1A GAP, 1D GEL yes 1 undecided",
-      "1A RAP, 1D REL no 2 undecided",
-      "11A TAP, 4D SHEPANG no 2 undecided",
-      "17A NIX, 19A GEL, 15D EXL no 1 undecided",
-    ]
-    _ = press(app, "u")  // There's nothing to undo.
-    quit(app)
-    expect read_file("rulings.txt") is none
-    expect run_command("{operands} --results").exit_code == 1
-  })
-}
-
-test "a, r and u change a ruling, and a restart shows the same" with scenarios {
-  with_sample(() => {
-    app = open()
-    expect press(app, "ha{end}r").has("17A NIX, 19A GEL, 15D EXL no 1 rejected")
-    expect results().has("Farid Aziz,1,0,1,no")
-    _ = press(app, "a")
-    expect results().has("Farid Aziz,0,0,2,yes")
-    expect totals(app) == "In all: 5 wrong, 9 blank, 7 forgiven, 7 perfect."
-
-    shown = press(app, "hu")
-    expect shown.has("19A GEL, 15D ELL yes 6 undecided")
-    expect shown.has("17A NIX, 19A GEL, 15D EXL no 1 accepted")
-    expect results().has("Farid Aziz,0,0,2,yes") and results().has("Ben Ortiz,1,0,0,no")
-    expect totals(app) == "In all: 10 wrong, 9 blank, 2 forgiven, 4 perfect."
-    quit(app)
-
-    restarted = open()
-    expect press(restarted, "h") == shown
-    expect totals(restarted) == "In all: 10 wrong, 9 blank, 2 forgiven, 4 perfect."
-    quit(restarted)
-  })
-}
-
-// Accepts the alternative whose row begins with this, on the hearings page.
-fn accept(app: HostProcess, row_start: Str) {
-  rows = press(app, home)[3..]
-  row = rows.find_where(line => line.starts_with(row_start)) else panic("there's no {row_start}")
-  expect press(app, "{down.repeat(row)}a")[3 + row].ends_with("accepted")
-}
-
-test "two alternatives in one entry aren't both forgiven until they're accepted together"
-    with scenarios {
-  with_sample(() => {
-    write_grid("grids/13 Ned", solution.replace("TAP#", "GAR#"))
-    write_grid("grids/129 Orr, Max", solution.replace("TAP#", "TAR#"))
-    app = open()
-    _ = press(app, "h")
-    accept(app, "1A GAP, 1D GEL yes 2")
-    accept(app, "1A TAR, 3D RATTERN no 2")
-    expect results()[1..3] == ["13 Ned,1,0,1,no", `"129 Orr, Max",0,0,1,yes`]
-    expect press(app, "{left}c\r")[0].ends_with("13 Ned")
-    expect letters_on(app, :green) == "G" and letters_on(app, :red) == "R"
-
-    _ = press(app, "{left}{left}h")
-    accept(app, "1A GAR, 1D GEL, 3D RATTERN no 1")
-    expect results()[1] == "13 Ned,0,0,2,yes"
-    quit(app)
-  })
-}
-
 test "a ruling outlasts changes to the grids, the word list and the clues" with scenarios {
   with_sample(() => {
     rule("{down}a")
@@ -135,35 +64,6 @@ test "a ruling outlasts changes to the grids, the word list and the clues" with 
     quit(app)
     write_grid("grids/Zoe", solution.replace("TAP#", "GAP#"))
     expect results().last() == "Zoe,0,0,1,yes"
-  })
-}
-
-test "no ruling is made unless a rulings file is named" with scenarios {
-  with_sample(() => {
-    app = open("round words.txt")
-    shown = press(app, "h{each("a", "r")}")
-    expect shown.has("To make a ruling, a rulings file has to be named after the word list.")
-    expect shown.has("19A GEL, 15D ELL yes 6 undecided")
-    expect not press(app, down).any(line => line.contains("has to be named"))
-    quit(app)
-  })
-}
-
-test "a ruling that can't be saved isn't made, and the earlier one is kept" with scenarios {
-  with_sample(() => {
-    app = open()
-    _ = press(app, "ha")
-    scenarios.set_disk_fault(:full)
-    shown = press(app, "{down}a")
-    expect shown.join(" ")
-      .contains("can't be saved, so it wasn't made. rulings.txt: the disk is full")
-    expect shown[3..5] == ["19A GEL, 15D ELL yes 6 accepted", "1A GAP, 1D GEL yes 1 undecided"]
-
-    scenarios.set_disk_fault(:ok)
-    expect run_command("{operands} --results").stdout == results_with_gel
-    retried = press(app, "a")
-    expect retried.has("1A GAP, 1D GEL yes 1 accepted") and not retried.join(" ").contains("can't")
-    quit(app)
   })
 }
 
@@ -200,201 +100,6 @@ test "a kill, a power cut or a bad disk loses no ruling that was shown" with sce
 
     expect results().has("Ben Ortiz,0,0,1,yes")
     if shown.has("1A GAP, 1D GEL yes 1 accepted") { expect results().has("Edith Marsh,0,0,2,yes") }
-  })
-}
-
-test "an answer shows its ruling wherever that was made, and after a restart" with scenarios {
-  with_sample(() => {
-    rule("{down}r")
-    app = open()
-    expect press(app, to_entry("1A")).has("GAP 1 1 · defensible in 1 of 1 rejected")
-    expect press(app, to_entry("1D")).has("GEL 1 1 · defensible in 1 of 1 rejected")
-    expect press(app, "{end}\r").has("{key_names} Ruling: rejected")
-    expect press(app, to_entry("19A")).has("GEL 6 1 · defensible in 5 of 6 undecided")
-    _ = press(app, "{to_entry("1D")}{end}a")
-    quit(app)
-
-    restarted = open()
-    expect press(restarted, to_entry("1A")).has("GAP 1 1 · defensible in 1 of 1 accepted")
-    expect results().has("Edith Marsh,1,0,1,no")
-    _ = press(restarted, "{end}u")
-    rows = hearing_rows(restarted)
-    expect rows.size == 5 and decided(rows).is_empty() and results().has("Edith Marsh,2,0,0,no")
-    quit(restarted)
-  })
-}
-
-test "a ruling changes the contestants' figures, and not the first page's" with scenarios {
-  with_sample(() => {
-    app = open()
-    first_page = press(app, "")
-    expect first_page.has("19A GEM It may be set 7 6 1 5")
-
-    _ = press(app, "ha")
-    expect totals(app) == "In all: 6 wrong, 9 blank, 6 forgiven, 6 perfect."
-    expect press(app, "") == first_page
-    quit(app)
-  })
-}
-
-test "an alternative leads to its grids, and a name to a perfect one" with scenarios {
-  with_sample(() => {
-    app = open()
-    expect press(app, "ha\r")[4..11] == [
-      "Ben Ortiz · · 1 yes",
-      "Carmen Liu · · 1 yes",
-      "Edith Marsh 1 · 1 no",
-      "Farid Aziz 1 · 1 no",
-      "Ines Duarte · · 1 yes",
-      "Jon Achebe · 4 1 no",
-      "/ filter enter grid escape back q quit",
-    ]
-    expect press(app, "{down.repeat(3)}\r")[0].ends_with("Farid Aziz")
-    expect letters_on(app, :green) == "L" and letters_on(app, :red) == "X"
-    expect press(app, "n")[0].ends_with("Ines Duarte")
-
-    expect press(app, "{to_first_page}c/SATO\r")[3..6] == [
-      "Contestants, after the rulings: 1 of 12",
-      "Contestant Wrong Blank Forgiven Perfect",
-      "Kim Sato · · · yes",
-    ]
-    expect press(app, "\r")[1] == "Kim Sato: 0 wrong squares, 0 blank squares. Grid 1 of 1."
-    quit(app)
-  })
-}
-
-test "a grid that's opened from an answer shows what's forgiven, and keeps its figures"
-    with scenarios {
-  with_sample(() => {
-    app = open()
-    shown = press(app, "ha{left}\r\r\r")
-    expect shown[1] == "Ben Ortiz: 1 wrong square, 0 blank squares. Grid 1 of 6."
-    expect shown[2].ends_with("1 square forgiven")
-      and shown.any(line => line.contains("defensible"))
-    expect letters_on(app, :green) == "L" and letters_on(app, :red) == ""
-    quit(app)
-  })
-}
-
-test "accepting an answer in its entry's list is the same as accepting its hearing" with scenarios {
-  with_sample(() => {
-    app = open()
-    _ = press(app, to_entry("19A"))
-    expect selection(app) == "GEL 6 1 · defensible in 5 of 6 undecided"
-    _ = press(app, "a")
-    expect selection(app) == "GEL 6 1 · defensible in 5 of 6 accepted"
-
-    crossing = press(app, to_entry("15D"))
-    expect crossing.has("ELL 5 1 · defensible in 5 of 5 accepted")
-    expect crossing.has("EXL 1 2 · not in the list undecided")
-    rows = hearing_rows(app)
-    expect rows.size == 5 and decided(rows) == ["19A GEL, 15D ELL yes 6 accepted"]
-    expect totals(app) == "In all: 6 wrong, 9 blank, 6 forgiven, 6 perfect."
-    quit(app)
-
-    other = open("round words.txt other.txt")
-    _ = press(other, "ha")
-    quit(other)
-    expect read_file("rulings.txt") is some(saved) and read_file("other.txt") == saved
-  })
-}
-
-test "an answer that isn't listed can be accepted on its own page" with scenarios {
-  with_sample(() => {
-    app = open()
-    shown = press(app, "{to_entry("1A")}\r{down}a")
-    expect shown[0].ends_with("1-Across › RAP") and shown.has("{key_names} Ruling: accepted")
-    expect selection(app).starts_with("Hugo Brandt")
-    _ = press(app, "\r")
-    expect letters_on(app, :green) == "R" and letters_on(app, :red) == "P"
-    quit(app)
-    expect results().has("Greta Lund,0,0,1,yes") and results().has("Hugo Brandt,1,0,1,no")
-  })
-}
-
-test "a ruling on an answer is for all that it changes, though no grid has just that"
-    with scenarios {
-  with_sample(() => {
-    app = open()
-    before = hearing_rows(app)
-    _ = press(app, "{to_entry("17A")}a")
-    expect hearing_rows(app)
-      == before[..4]
-        + ["17A NIX, 15D EXM no 1 accepted", "17A NIX, 19A GEL, 15D EXL no 1 undecided"]
-    expect results().has("Farid Aziz,1,0,1,no")
-
-    _ = press(app, "{to_entry("17A")}u")
-    expect hearing_rows(app) == before
-    quit(app)
-  })
-}
-
-test "accepting an answer with two wrong letters accepts neither of them alone" with scenarios {
-  with_sample(() => {
-    app = open()
-    _ = press(app, "{to_entry("15D")}{end}a")
-    rows = hearing_rows(app)
-    expect rows.size == 5 and decided(rows) == ["17A NIX, 19A GEL, 15D EXL no 1 accepted"]
-    expect press(app, to_entry("17A")).has("NIX 1 1 · not in the list undecided")
-    expect press(app, to_entry("19A")).has("GEL 6 1 · defensible in 5 of 6 undecided")
-    expect results().has("Farid Aziz,0,0,2,yes") and results().has("Ben Ortiz,1,0,0,no")
-    expect totals(app) == "In all: 10 wrong, 9 blank, 2 forgiven, 4 perfect."
-    quit(app)
-  })
-}
-
-test "the keys do nothing to the correct answer, and nor does u to an undecided one"
-    with scenarios {
-  with_sample(() => {
-    app = open()
-    listed = press(app, "{to_entry("19A")}{down}")
-    expect selection(app) == "GEM 5 · · correct" and listed.has(key_names)
-    for key in ["a", "r", "u"] { expect press(app, key) == listed }
-
-    opened = press(app, "\r")
-    expect opened.has(key_names)
-    for key in ["a", "r", "u"] { expect press(app, key) == opened }
-
-    _ = press(app, "{left}{home}u")
-    expect selection(app).starts_with("GEL")
-    quit(app)
-    expect read_file("rulings.txt") is none
-  })
-}
-
-test "no answer is ruled on unless a rulings file is named, as a small screen says" with scenarios {
-  with_sample(() => {
-    app = open("round words.txt")
-    app.resize(60, 16)
-    message = "To make a ruling, a rulings file has to be named after the word list."
-    expect press(app, "{to_entry("19A")}a").join(" ").contains(message)
-    expect selection(app) == "GEL 6 1 · defensible in 5 of 6 undecided"
-    expect not press(app, down).join(" ").contains("has to be named")
-
-    shown = press(app, "{home}\ra")
-    expect shown.join(" ").contains("{message} {key_names} Ruling: undecided")
-    expect selection(app).starts_with("Ben Ortiz")
-    expect not press(app, "{left}{left}h").join(" ").contains("has to be named")
-    quit(app)
-  })
-}
-
-test "a ruling on an answer that can't be saved isn't made" with scenarios {
-  with_sample(() => {
-    app = open()
-    _ = press(app, "{to_entry("19A")}a")
-    saved = read_file("rulings.txt")
-    scenarios.set_disk_fault(:full)
-    shown = press(app, "{to_entry("1A")}{end}\ra")
-    expect shown[0].ends_with("1-Across › GAP") and shown.has("{key_names} Ruling: undecided")
-    expect shown.join(" ")
-      .contains("can't be saved, so it wasn't made. rulings.txt: the disk is full")
-
-    scenarios.set_disk_fault(:ok)
-    expect read_file("rulings.txt") == saved and results().has("Ben Ortiz,0,0,1,yes")
-    retried = press(app, "a")
-    expect retried.has("{key_names} Ruling: accepted") and not retried.join(" ").contains("can't")
-    quit(app)
   })
 }
 

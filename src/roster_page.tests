@@ -1,6 +1,8 @@
+import server/scenarios
 import ./fixture { small_round }
 import ./frames { table_in }
-import ./keyboard { backspace, down, end, enter, escape, left }
+import ./keyboard { backspace, down, end, enter, escape, left, to_first_page }
+import ./sample { letters_on, open, press, quit, totals, with_sample }
 import ./session { frame_after, screen_after, selection_after, usual_screen }
 
 fn names_after(groups: [Str]) -> Text {
@@ -42,4 +44,43 @@ test "Enter on an alternative lists those who have it" {
   expect screen_after(["h", enter])[0] == "final › Hearings › 1A CAP, 3D PEN"
   expect names_after(["h", enter]) == "Abe Bea Cyd"
   expect names_after(["h", down, enter]) == "Abe Gus"
+}
+
+test "a ruling changes the contestants' figures, and not the first page's" with scenarios {
+  with_sample(() => {
+    app = open()
+    first_page = press(app, "")
+    expect first_page.has("19A GEM It may be set 7 6 1 5")
+
+    _ = press(app, "ha")
+    expect totals(app) == "In all: 6 wrong, 9 blank, 6 forgiven, 6 perfect."
+    expect press(app, "") == first_page
+    quit(app)
+  })
+}
+
+test "an alternative leads to its grids, and a name to a perfect one" with scenarios {
+  with_sample(() => {
+    app = open()
+    expect press(app, "ha\r")[4..11] == [
+      "Ben Ortiz · · 1 yes",
+      "Carmen Liu · · 1 yes",
+      "Edith Marsh 1 · 1 no",
+      "Farid Aziz 1 · 1 no",
+      "Ines Duarte · · 1 yes",
+      "Jon Achebe · 4 1 no",
+      "/ filter enter grid escape back q quit",
+    ]
+    expect press(app, "{down.repeat(3)}\r")[0].ends_with("Farid Aziz")
+    expect letters_on(app, :green) == "L" and letters_on(app, :red) == "X"
+    expect press(app, "n")[0].ends_with("Ines Duarte")
+
+    expect press(app, "{to_first_page}c/SATO\r")[3..6] == [
+      "Contestants, after the rulings: 1 of 12",
+      "Contestant Wrong Blank Forgiven Perfect",
+      "Kim Sato · · · yes",
+    ]
+    expect press(app, "\r")[1] == "Kim Sato: 0 wrong squares, 0 blank squares. Grid 1 of 1."
+    quit(app)
+  })
 }
