@@ -1,9 +1,14 @@
 // The filter of entries and the filter of contestants match text in the same way.
+import server/scenarios
 import ./fixture
+import ./keyboard { escape }
 import ./listing { Listing }
 import ./roster { Roster }
 import ./round { Round }
 import ./rulings { Rulings }
+import ./sample {
+  open, press, quit, replace_in, results, selection, solution, with_sample, write_grid,
+}
 
 // Says whether the query finds the text as a clue, and as a name.
 fn finds(query: Str, text: Str) -> (Bool, Bool) {
@@ -34,4 +39,38 @@ test "a letter or a quote matches itself however it's written, on either side, a
       expect finds("x{query}z", "wx{text}z") == (typed == shown, typed == shown)
     }
   }
+}
+
+test "the entries' filter ignores accents, and whether a quote is curly" with scenarios {
+  with_sample(() => {
+    replace_in("round/clues.txt", "Bar bill", "Café bill, it’s “due”")
+    app = open()
+    for (queries, row) in [
+      (`cafe CAFÉ it's it’s "due"`, "11A TAB Café bill, it’s “due”"),
+      ("surgeon’s", "12A OPERATE Do a surgeon's job"),
+      ("sóccer", "17A NIL Scoreless, in soccer"),
+    ] {
+      for query in queries.words() {
+        expect press(app, "/{query}\r")[3].contains(" 1 of 22 entries")
+        expect selection(app).starts_with(row)
+        _ = press(app, escape)
+      }
+    }
+
+    quit(app)
+  })
+}
+
+test "so does the contestants' filter, but the results and the word list don't" with scenarios {
+  with_sample(() => {
+    write_grid("grids/José O’Neil", solution)
+    replace_in("words.txt", "gel\n", "gél\n")
+    expect results("round words.txt").has("José O’Neil,0,0,0,yes")
+
+    app = open()
+    expect press(app, "").has("19A GEM It may be set 7 6 1 ·")
+    shown = press(app, "c/{each("jose", "JOSÉ", "o'neil")}\r")
+    expect shown[3].ends_with(" 1 of 13") and shown[5] == "José O’Neil · · · yes"
+    quit(app)
+  })
 }

@@ -1,0 +1,27 @@
+import server/scenarios { CommandResult, run_command }
+import ./sample {
+  operands, refusal, results, results_with_gel, rule, solution, with_sample, write_grid,
+}
+
+test "the results are printed with no terminal" with scenarios {
+  with_sample(() => {
+    rule("a")
+    expect run_command(each("{operands} --results", "--results {operands}"))
+      == CommandResult { stdout: results_with_gel }
+  })
+}
+
+test "the results need the rulings file if one is named, and else are as written" with scenarios {
+  with_sample(() => {
+    expect run_command("{operands} --results") == refusal("rulings.txt: no such file or folder")
+    expect results("round words.txt").has("Ben Ortiz,1,0,0,no")
+  })
+}
+
+test "a name is printed exactly, in quotes if it needs them" with scenarios {
+  with_sample(() => {
+    for name in ["129 Orr, Max", "13 \"Ned\"", "-Al"] { write_grid("grids/{name}", solution) }
+    expect results("round words.txt")[1..4]
+      == ["-Al,0,0,0,yes", `"13 ""Ned""",0,0,0,yes`, `"129 Orr, Max",0,0,0,yes`]
+  })
+}
