@@ -1,7 +1,7 @@
 // The filter of entries and the filter of contestants match text in the same way.
 import server/scenarios
 import ./fixture
-import ./keyboard { escape }
+import ./keyboard { enter, escape, left }
 import ./listing { Listing }
 import ./roster { Roster }
 import ./round { Round }
@@ -71,6 +71,20 @@ test "so does the contestants' filter, but the results and the word list don't" 
     expect press(app, "").has("19A GEM It may be set 7 6 1 ·")
     shown = press(app, "c/{each("jose", "JOSÉ", "o'neil")}\r")
     expect shown[3].ends_with(" 1 of 13") and shown[5] == "José O’Neil · · · yes"
+    quit(app)
+  })
+}
+
+test "the entries and the contestants each have a filter of their own" with scenarios {
+  with_sample(() => {
+    app = open()
+    expect press(app, "/soccer{enter}c").has("Contestants, after the rulings: 12 of 12")
+    expect press(app, "/sato{enter}").has("Contestants, after the rulings: 1 of 12")
+
+    entries = press(app, left)
+    expect entries[2] == "Filter: soccer" and entries[3].contains(" 1 of 22 entries")
+    expect selection(app).starts_with("17A NIL")
+    expect press(app, "c").has("Contestants, after the rulings: 12 of 12")
     quit(app)
   })
 }

@@ -1,8 +1,8 @@
 import server/scenarios
 import ./fixture { small_round, with_long_clues }
 import ./frames { lines_of, table_in }
-import ./keyboard { down, end, enter, escape, left }
-import ./sample { letters_on, open, press, quit, with_sample }
+import ./keyboard { down, end, enter, escape, left, to_entry }
+import ./sample { frame_of, letters_on, open, press, quit, selection, with_sample }
 import ./session { frame_after, screen_after, selection_after, styled_after, usual_screen }
 
 test "opening a grid shows it, with every entry that it missed" {
@@ -97,6 +97,23 @@ test "a grid that's opened from an answer shows what's forgiven, and keeps its f
     expect shown[2].ends_with("1 square forgiven")
       and shown.any(line => line.contains("defensible"))
     expect letters_on(app, :green) == "L" and letters_on(app, :red) == ""
+    quit(app)
+  })
+}
+
+test "a grid has its place in the list that it came from, and starts on what led to it"
+    with scenarios {
+  with_sample(() => {
+    (keys, place, picked) = each<(Text, Str, Str)>(
+      ("{to_entry("19A")}{enter}{end}", "Grid 6 of 6", "19A GEL"),
+      ("h{enter}{down.repeat(3)}", "Grid 4 of 6", "19A GEL"),
+      ("c/farid{enter}", "Grid 1 of 1", "17A NIX"),
+    )
+    app = open()
+    expect press(app, "{keys}{enter}")[1]
+      == "Farid Aziz: 2 wrong squares, 0 blank squares. {place}."
+    expect selection(app).contains(picked)
+    expect table_in(frame_of(app), "Entries").map(row => row[..3]) == ["17A", "19A", "15D"]
     quit(app)
   })
 }

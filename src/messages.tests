@@ -1,11 +1,13 @@
 // How long a message about a ruling lasts, and that it leaves room for the rest of its page.
 import system { FakeDisk }
+import server/scenarios
 import ./contestant { Contestant }
 import ./fixture { awkward_grids, round_with, with_long_clues }
 import ./frames { lines_of, selected_row }
 import ./keyboard { click_on_list, down, end, enter, left, to_entry, up }
 import ./puzzle { Puzzle }
 import ./round { Round }
+import ./sample { open, press, quit, with_sample }
 import ./session { ScreenColumns, ScreenRows, Session, screen_after, smallest_screen }
 import ./word_list { WordList }
 
@@ -43,6 +45,16 @@ fn round_with_long_words(side: Size) -> Round {
   grid = fixture.grid_of("{"B".repeat(side)} ".repeat(side))
   ann = Contestant.new("Ann", grid, puzzle.solution)
   Round.new(puzzle, List.filled(puzzle.entries.size, ""), [ann], WordList.parse("a"))
+}
+
+test "why a ruling wasn't made at a hearing is shown until another is selected, or they're left" {
+  for keys in ["", up, "\t{down}", "{enter}{left}", "{enter}{enter}n{left}{left}"] {
+    expect has_notice_after(["ha", keys])
+  }
+
+  for keys in [down, "{down}{up}", click_on_list, "{left}h", "{left}c{left}h"] {
+    expect not has_notice_after(["ha", keys])
+  }
 }
 
 test "why a ruling on an answer wasn't made is shown until the answer or the page changes" {
@@ -97,4 +109,21 @@ test "the message that rulings have changed fits the smallest screen, however lo
   shown = lines_of(frame).join(" ")
   expect shown.contains("1 ruling has changed in the file. ") and shown.contains(" was rejected.")
   expect selected_row(frame).contains(selected) and shown.contains("q quit")
+}
+
+test "with no rulings file, u clears the message on the hearings page, but not on an answer's"
+    with scenarios {
+  with_sample(() => {
+    message = "To make a ruling, a rulings file has to be named after the word list."
+    app = open("round words.txt")
+    expect press(app, "ha").has(message)
+    contestants = press(app, enter)
+    expect contestants[0].ends_with("19A GEL, 15D ELL") and not contestants.has(message)
+    expect press(app, left).has(message)
+    expect not press(app, "u").has(message)
+
+    expect press(app, "{to_entry("19A")}a").has(message)
+    expect press(app, "u").has(message)
+    quit(app)
+  })
 }

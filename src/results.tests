@@ -1,4 +1,5 @@
 import server/scenarios { CommandResult, run_command }
+import ./keyboard { end }
 import ./sample {
   operands, refusal, results, results_with_gel, rule, solution, with_sample, write_grid,
 }
@@ -23,5 +24,15 @@ test "a name is printed exactly, in quotes if it needs them" with scenarios {
     for name in ["129 Orr, Max", "13 \"Ned\"", "-Al"] { write_grid("grids/{name}", solution) }
     expect results("round words.txt")[1..4]
       == ["-Al,0,0,0,yes", `"13 ""Ned""",0,0,0,yes`, `"129 Orr, Max",0,0,0,yes`]
+  })
+}
+
+test "a grid is perfect by a larger alternative, though one of its answers is rejected"
+    with scenarios {
+  with_sample(() => {
+    rule("r{end}a")
+    printed = results()
+    expect printed.has("Farid Aziz,0,0,2,yes") and printed.has("Ben Ortiz,1,0,0,no")
+    expect printed.count(line => line.ends_with("yes")) == 4
   })
 }

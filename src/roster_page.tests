@@ -2,7 +2,9 @@ import server/scenarios
 import ./fixture { small_round }
 import ./frames { table_in }
 import ./keyboard { backspace, down, end, enter, escape, left, to_first_page }
-import ./sample { letters_on, open, press, quit, totals, with_sample }
+import ./sample {
+  frame_of, letters_on, open, press, quit, solution, totals, with_sample, write_grid,
+}
 import ./session { frame_after, screen_after, selection_after, usual_screen }
 
 fn names_after(groups: [Str]) -> Text {
@@ -81,6 +83,26 @@ test "an alternative leads to its grids, and a name to a perfect one" with scena
       "Kim Sato · · · yes",
     ]
     expect press(app, "\r")[1] == "Kim Sato: 0 wrong squares, 0 blank squares. Grid 1 of 1."
+    quit(app)
+  })
+}
+
+test "names are ordered with their .txt, found in any script, and left out for a leading dot"
+    with scenarios {
+  with_sample(() => {
+    for name in ["Cæsar Ruiz", "Андрей", "Ann", "Ann Lee", ".38 Special"] {
+      write_grid("grids/{name}", solution)
+    }
+
+    app = open()
+    expect press(app, "c").has("Contestants, after the rulings: 16 of 16")
+    expect table_in(frame_of(app), "Contestants")[1..3] == ["Ann Lee · · · yes", "Ann · · · yes"]
+    for (query, found) in [("caesar", "Cæsar Ruiz"), ("АНДРЕЙ", "Андрей")] {
+      _ = press(app, "{left}c/{query}{enter}")
+      expect table_in(frame_of(app), "Contestants") == ["{found} · · · yes"]
+    }
+
+    expect press(app, "{left}c/андреи{enter}").has("No name matches.")
     quit(app)
   })
 }
