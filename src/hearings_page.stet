@@ -7,6 +7,7 @@ import ./looks { number_column, word_column }
 import ./round { Round }
 import ./ruling_keys
 import ./rulings { Rulings }
+import ./judging
 
 // A row may have no room for all of an alternative's words, so they can be scrolled below the
 // table.
@@ -27,14 +28,8 @@ pub fn show(round: Round, rulings_path: Path?, edit state: App) {
     ui.text(selected.title(round.puzzle))
   })
 
-  if state.notice is some(notice) { ui.text(notice, style: looks.warning) }
-
+  ruling_keys.hearing_controls(round, rulings_path, selected, edit state)
   ui.autofocus("hearings")
-  if ruling_keys.pressed(is_in_help: true) is some(ruling) {
-    state.notice = none
-    ruling_keys.rule(round, rulings_path, selected, ruling, edit state)
-  }
-
   if keys.is_open_pressed("grids") { state.open_roster(round, selected) }
 }
 

@@ -17,10 +17,11 @@ import ./ruling_keys
 import ./rulings { Rulings }
 import ./rulings_file
 import ./view
+import ./judging
 
 // **Only making or undoing a ruling changes a file.**
 claim never uses files except [files.read, rulings_file.record]
-claim never uses rulings_file.record except [ruling_keys.rule]
+claim never uses rulings_file.record except [judging.rule]
 
 // Browses the wrong answers in a round of a crossword tournament.
 data Options {

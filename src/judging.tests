@@ -3,7 +3,7 @@ import io
 import system { FakeDisk }
 import ./fixture { alternative_of }
 import ./load
-import ./rulings { Rulings }
+import ./rulings { Ruling, Rulings }
 
 with Fs, Disk, FileInfo, FileControl = FakeDisk.new()
 
