@@ -11,15 +11,12 @@ import ./ruling_keys
 const full_width_beside_words = 69
 
 pub fn show(round: Round, rulings_path: Path?, edit state: App) {
-  row_before = state.answer
   looks.below_clue(round, state.entry, 1 + looks.min_table_rows, () => {
     ui.label("Solution: {spell(round.puzzle.solution_to(state.entry))}")
     ui.with_size((width, _) => {
       ui.panel("Answers given", () => { state.answer = answer_table(round, state, width) })
     })
   })
-
-  if state.answer != row_before { state.notice = none }
 
   ruling_keys.answer_controls(round, rulings_path, edit state)
   if keys.is_open_pressed("crossings and grids") { state.open_answer() }

@@ -29,7 +29,7 @@ pub data App {
   // These are worked out when their page is opened, so that no row moves while a judge is ruling.
   hearings: Frozen<List<Hearing>> = Frozen.of([]),
   hearing_row: Size = 0,
-  // Why the last ruling wasn't made, or which others it found changed in the file.
+  // The message about the last ruling. notice.stet says how long it lasts.
   notice: Text? = none,
   // This is worked out when its page is opened too. No ruling can be made until that's left.
   roster: Frozen<Roster> = Frozen.of(Roster {}),
@@ -43,21 +43,18 @@ pub fn App.open_entry(edit self, round: Round, id: EntryId) {
   @page = :answers
   @entry = id
   @answer = round.reports[id].commonest_wrong_answer() else 0
-  @notice = none
 }
 
 pub fn App.open_answer(edit self) {
   @page = :crossings
   @crossing_row = 0
   @attempt = 0
-  @notice = none
 }
 
 pub fn App.open_grid(edit self, attempt: Size) {
   @page = :grid
   @attempt = attempt
   @picked_entry = @entry
-  @notice = none
 }
 
 pub fn App.open_roster_grid(edit self, round: Round, row: Size) {
@@ -119,7 +116,6 @@ pub fn App.open_hearings(edit self, round: Round) {
   @page = :hearings
   @hearings = Frozen.of(hearings.all(round, @rulings))
   @hearing_row = 0
-  @notice = none
 }
 
 pub fn App.open_roster(edit self, round: Round, alternative: Alternative?) {
@@ -133,10 +129,7 @@ pub fn App.roster_rows(self, round: Round) -> List<Standing> {
   @roster.matching(round, @name_query)
 }
 
-pub fn App.go_back(edit self) {
-  if @page is :crossings { @notice = none }
-  @page = @opener_of(@page)
-}
+pub fn App.go_back(edit self) { @page = @opener_of(@page) }
 
 pub fn App.opener_of(self, page: Page) -> Page {
   match page {

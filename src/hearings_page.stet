@@ -7,7 +7,6 @@ import ./looks { number_column, word_column }
 import ./round { Round }
 import ./ruling_keys
 import ./rulings { Rulings }
-import ./judging
 
 // A row may have no room for all of an alternative's words, so they can be scrolled below the
 // table.
@@ -19,9 +18,7 @@ pub fn show(round: Round, rulings_path: Path?, edit state: App) {
     return ui.panel(title, height: :fill, () => ui.label("No entry has a wrong letter."))
   }
 
-  row_before = state.hearing_row
   ui.panel(title, () => hearing_table(round, state.rulings, state.hearings, edit state.hearing_row))
-  if state.hearing_row != row_before { state.notice = none }
 
   selected = copy state.hearings[state.hearing_row].alternative
   ui.scroll("words of {state.hearing_row}", height: :fixed(detail_rows), () => {

@@ -1,7 +1,8 @@
 // Makes a ruling, in the rulings file and on the screen, whichever page it's asked for on.
-import unicode
 import ./alternative { Alternative }
 import ./app { App }
+import ./notice { Outcome }
+import ./puzzle { Puzzle }
 import ./round { Round }
 import ./rulings { Ruling, Rulings }
 import ./rulings_file
@@ -26,33 +27,31 @@ pub fn rule(
     }
   }
 
-  path = rulings_path else {
-    // With no file, there's never anything to undo.
-    if ruling is not :undecided {
-      state.notice = "To make a ruling, a rulings file has to be named after the word list."
-    }
-
-    return
+  outcome: Outcome = if rulings_path is some(path) {
+    save(round.puzzle, path, alternative, ruling, edit state.rulings)
+  } else if ruling is :undecided {
+    :no_file_to_undo_in
+  } else {
+    :no_file_to_rule_in
   }
 
-  saved = rulings_file.record(
-    path, round.puzzle, state.rulings, alternative, ruling,
-  ) catch problem {
-    state.notice = "The ruling can't be saved, so it wasn't made. {problem.message}."
-    return
-  }
-
-  changed = state.rulings.changed_in(saved).filter(other => other != alternative)
-  state.notice = changes_notice(round, state.rulings, changed)
-  state.rulings = saved
+  notice.report(round.puzzle, outcome, edit state)
 }
 
-// An alternative may change every entry, and a small screen has no room to name them all.
-const max_title_columns = 120
+// If the save succeeds, `shown` becomes all that the file has.
+fn save(
+  puzzle: Puzzle,
+  path: Path,
+  alternative: Alternative,
+  ruling: Ruling,
+  edit shown: Rulings,
+) -> Outcome {
+  saved = rulings_file.record(path, puzzle, shown, alternative, ruling) catch problem {
+    return :not_saved(problem)
+  }
 
-fn changes_notice(round: Round, shown: Rulings, changed: [Alternative]) -> Text? {
-  first = try changed.first()
-  title = unicode.truncate(first.title(round.puzzle), max_title_columns)
-  "{changed.size.with_noun("ruling has", "rulings have")} changed in the file. "
-    + "{title} was {shown.on(first).name}."
+  changed = shown.changed_in(saved).filter(other => other != alternative)
+  earlier = replace(edit shown, saved)
+  oldest = changed.first() else return :saved
+  :saved_but_others_changed(changed.size, oldest, earlier.on(oldest))
 }

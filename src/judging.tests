@@ -81,9 +81,9 @@ fn check_message(press: Press, round: Round, shown: Rulings, state: App) {
   if lost.is_empty() {
     expect state.notice is none
   } else {
-    expect state.notice is some(notice)
-      and notice.starts_with("{lost.size} ruling")
-      and lost.any(one => notice.ends_with(" {one.title(round.puzzle)} was {shown.on(one).name}."))
+    expect state.notice is some(message)
+      and message.starts_with("{lost.size} ruling")
+      and lost.any(one => message.ends_with(" {one.title(round.puzzle)} was {shown.on(one).name}."))
   }
 }
 

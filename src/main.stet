@@ -9,15 +9,14 @@ import system
 import terminal
 import extra/term_ui as ui
 import ./app { App }
+import ./judging
 import ./load
 import ./looks
 import ./results
 import ./round { Round }
-import ./ruling_keys
 import ./rulings { Rulings }
 import ./rulings_file
 import ./view
-import ./judging
 
 // **Only making or undoing a ruling changes a file.**
 claim never uses files except [files.read, rulings_file.record]

@@ -4,6 +4,7 @@ import ./alternative { Alternative }
 import ./app { App }
 import ./judging
 import ./looks
+import ./notice
 import ./round { Round }
 import ./rulings { Ruling }
 
@@ -16,10 +17,9 @@ table RulingKey | char: Char | ruling: Ruling {
 // Lets the judge rule on the selected alternative, whose ruling is in its row of the table. The
 // keys are named in the line of help.
 pub fn hearing_controls(round: Round, rulings_path: Path?, heard: Alternative, edit state: App) {
-  if state.notice is some(notice) { ui.text(notice, style: looks.warning) }
+  notice.show(state)
   pressed =
     RulingKey.all.first_where(key => ui.is_pressed(:char(key.char), help: key.name)) else return
-  state.notice = none
   judging.rule(round, rulings_path, heard, pressed.ruling, edit state)
 }
 
@@ -27,7 +27,7 @@ pub fn hearing_controls(round: Round, rulings_path: Path?, heard: Alternative, e
 // since the line of help has no room for them on a narrow screen.
 pub fn answer_controls(round: Round, rulings_path: Path?, edit state: App) {
   answer = state.opened_answer(round)
-  if state.notice is some(notice) { ui.text(notice, style: looks.warning) }
+  notice.show(state)
   ui.row(gap: 1, () => {
     looks.key_names(RulingKey.all.map(key => (key.char, key.name)))
     if state.ruling_on(round, answer) is some(shown) {
@@ -40,6 +40,6 @@ pub fn answer_controls(round: Round, rulings_path: Path?, edit state: App) {
   if alternative.of_word(round.puzzle, state.entry, answer.word) is some(heard) {
     judging.rule(round, rulings_path, heard, pressed.ruling, edit state)
   } else if answer.errors.blank > 0 {
-    state.notice = "It has no wrong letter to rule on, and a blank can't be forgiven."
+    notice.report(round.puzzle, :only_blanks, edit state)
   }
 }

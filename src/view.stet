@@ -9,11 +9,20 @@ import ./grid_page
 import ./hearings_page
 import ./keys
 import ./looks
+import ./notice
 import ./roster_page
 import ./round { Round }
 
 pub fn show(round_name: Str, round: Round, rulings_path: Path?, edit state: App) {
   ui.label(trail(round_name, round, state, state.page), style: looks.heading)
+  notice.until_judge_moves_on(edit state, (edit current) => {
+    show_page(round, rulings_path, edit current)
+  })
+
+  ui.key_help()
+}
+
+fn show_page(round: Round, rulings_path: Path?, edit state: App) {
   match state.page {
     :entries => entries_page.show(round, edit state)
     :answers => answers_page.show(round, rulings_path, edit state)
@@ -27,8 +36,6 @@ pub fn show(round_name: Str, round: Round, rulings_path: Path?, edit state: App)
     if state.page is not :entries and keys.is_back_pressed() { state.go_back() }
     if ui.is_pressed(:char('q'), help: "quit") { ui.quit() }
   }
-
-  ui.key_help()
 }
 
 // Names what was opened on the way to this page.
