@@ -10,7 +10,16 @@ import ./round { Answer, Round }
 import ./rulings { Ruling, Rulings }
 
 // `App.opener_of` says which page each is opened from.
-pub type Page = entries | answers | crossings | grid | hearings | roster | roster_grid
+pub type Page = entries | answers | crossings | grid | hearings | roster
+
+// The list that a grid was opened from, which n and p step through.
+pub data GridList {
+  page: Page = :crossings,
+  // An index into `Round.contestants` for each row.
+  contestants: List<Size> = [],
+  // The entry that the list is about, if any. Each of its grids starts there.
+  entry: EntryId? = none,
+}
 
 pub data App {
   page: Page = :entries,
@@ -21,10 +30,6 @@ pub data App {
   entry: EntryId = 0,
   answer: Size = 0,
   crossing_row: Size = 0,
-  // An index into that answer's attempts.
-  attempt: Size = 0,
-  // The entry that's picked out in the open grid.
-  picked_entry: EntryId = 0,
   rulings: Rulings = Rulings.new(),
   // These are worked out when their page is opened, so that no row moves while a judge is ruling.
   hearings: Frozen<List<Hearing>> = Frozen.of([]),
@@ -34,8 +39,12 @@ pub data App {
   // This is worked out when its page is opened too. No ruling can be made until that's left.
   roster: Frozen<Roster> = Frozen.of(Roster {}),
   name_query: Text = "",
-  // An index into `roster_rows`.
-  roster_row: Size = 0,
+  // The selected row among an answer's grids, or in `roster_rows`. It's also the row of the open
+  // grid, so going back selects the one that was shown last.
+  grid_row: Size = 0,
+  grid_list: Frozen<GridList> = Frozen.of(GridList {}),
+  // The entry that's picked out in the open grid.
+  picked_entry: EntryId = 0,
 }
 
 // Starts on the commonest answer that has a wrong letter, since that's what a judge is looking for.
@@ -48,47 +57,7 @@ pub fn App.open_entry(edit self, round: Round, id: EntryId) {
 pub fn App.open_answer(edit self) {
   @page = :crossings
   @crossing_row = 0
-  @attempt = 0
-}
-
-pub fn App.open_grid(edit self, attempt: Size) {
-  @page = :grid
-  @attempt = attempt
-  @picked_entry = @entry
-}
-
-pub fn App.open_roster_grid(edit self, round: Round, row: Size) {
-  @page = :roster_grid
-  @roster_row = row
-  @picked_entry = if @roster.alternative is some(heard) {
-    heard.entries(round.puzzle)[0]
-  } else {
-    @grid_entries(round)[0]
-  }
-}
-
-// Returns the open grid's row in the list that it came from, and how many rows that has.
-pub fn App.grid_place(self, round: Round) -> (Size, Size) {
-  if @page is :roster_grid { return (@roster_row, @roster_rows(round).size) }
-  (@attempt, @opened_answer(round).attempts.size)
-}
-
-// Opens another row of the list that the open grid came from.
-pub fn App.step_to(edit self, round: Round, row: Size) {
-  if @page is :roster_grid { @open_roster_grid(round, row) } else { @open_grid(row) }
-}
-
-// Returns the entries that the open grid missed, and any entry that led to it, even if that's
-// right. If there are none it returns them all, since picking an entry is how a large grid is
-// scrolled.
-pub fn App.grid_entries(self, round: Round) -> List<EntryId> {
-  grid = @opened_contestant(round).grid
-  ids = round.puzzle.entry_ids().filter(id => {
-    (@page is :grid and id == @entry)
-      or round.puzzle.entries[id].word_in(grid) != round.puzzle.solution_to(id)
-  })
-
-  if ids.is_empty() { round.puzzle.entry_ids() } else { ids }
+  @grid_row = 0
 }
 
 pub fn App.opened_answer(self, round: Round) -> read Answer {
@@ -102,16 +71,6 @@ pub fn App.ruling_on(self, round: Round, answer: Answer) -> Ruling? {
   @rulings.on(try alternative.of_word(round.puzzle, @entry, answer.word))
 }
 
-pub fn App.opened_contestant(self, round: Round) -> read Contestant {
-  from round
-
-  if @page is :roster_grid {
-    return round.contestants[@roster_rows(round)[@roster_row].contestant]
-  }
-
-  round.contestants[@opened_answer(round).attempts[@attempt].contestant]
-}
-
 pub fn App.open_hearings(edit self, round: Round) {
   @page = :hearings
   @hearings = Frozen.of(hearings.all(round, @rulings))
@@ -122,11 +81,42 @@ pub fn App.open_roster(edit self, round: Round, alternative: Alternative?) {
   @page = :roster
   @roster = Frozen.of(Roster.of(round, @rulings, alternative))
   @name_query = ""
-  @roster_row = 0
+  @grid_row = 0
 }
 
 pub fn App.roster_rows(self, round: Round) -> List<Standing> {
   @roster.matching(round, @name_query)
+}
+
+// Opens the selected grid of the page that's showing, which lists these contestants.
+pub fn App.open_grid(edit self, round: Round, take contestants: List<Size>, entry: EntryId?) {
+  @grid_list = Frozen.of(GridList { page: @page, contestants, entry })
+  @page = :grid
+  @step_to(round, @grid_row)
+}
+
+// Shows the grid in this row of `grid_list`.
+pub fn App.step_to(edit self, round: Round, row: Size) {
+  @grid_row = row
+  @picked_entry = @grid_list.entry else @grid_entries(round)[0]
+}
+
+pub fn App.opened_contestant(self, round: Round) -> read Contestant {
+  from round
+
+  round.contestants[@grid_list.contestants[@grid_row]]
+}
+
+// Returns the entries that the open grid missed, and any entry that led to it, even if that's
+// right. If there are none it returns them all, since picking an entry is how a large grid is
+// scrolled.
+pub fn App.grid_entries(self, round: Round) -> List<EntryId> {
+  grid = @opened_contestant(round).grid
+  ids = round.puzzle.entry_ids().filter(id => {
+    @grid_list.entry == id or round.puzzle.entries[id].word_in(grid) != round.puzzle.solution_to(id)
+  })
+
+  if ids.is_empty() { round.puzzle.entry_ids() } else { ids }
 }
 
 pub fn App.go_back(edit self) { @page = @opener_of(@page) }
@@ -135,8 +125,7 @@ pub fn App.opener_of(self, page: Page) -> Page {
   match page {
     :entries | :answers | :hearings => :entries
     :crossings => :answers
-    :grid => :crossings
     :roster => if @roster.alternative is none { :entries } else { :hearings }
-    :roster_grid => :roster
+    :grid => @grid_list.page
   }
 }

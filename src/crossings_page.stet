@@ -27,7 +27,7 @@ pub fn show(round: Round, rulings_path: Path?, edit state: App) {
         crossing_table(round, rows, max_rows, edit state.crossing_row)
       })
 
-      grid_table(round, state.entry, answer, edit state.attempt)
+      grid_table(round, state.entry, answer, edit state.grid_row)
     })
   })
 
@@ -35,7 +35,9 @@ pub fn show(round: Round, rulings_path: Path?, edit state: App) {
   ui.autofocus("grids")
 
   is_on_grids = ui.has_focus("grids")
-  if is_on_grids and keys.is_open_pressed("grid") { state.open_grid(state.attempt) }
+  if is_on_grids and keys.is_open_pressed("grid") {
+    state.open_grid(round, answer.attempts.map(attempt => attempt.contestant), state.entry)
+  }
 
   // Tab would move the focus anyway, but this puts it in the line of help.
   other_table = if is_on_grids { "crossings" } else { "grids" }

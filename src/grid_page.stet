@@ -1,4 +1,4 @@
-// The last page: one contestant's grid, and every entry that they missed.
+// One contestant's grid, and every entry that they missed.
 import extra/term_ui as ui
 import extra/tui { Run }
 import ./app { App }
@@ -18,7 +18,7 @@ const detail_rows = 6
 
 pub fn show(round: Round, edit state: App) {
   contestant = state.opened_contestant(round)
-  (place, count) = state.grid_place(round)
+  (place, count) = (state.grid_row, state.grid_list.contestants.size)
   errors = looks.errors_text(contestant.errors)
   ui.label("{contestant.name}: {errors}. Grid {place + 1} of {count}.")
   forgiven = scoring.forgiven_squares(round.puzzle, state.rulings, contestant.grid)

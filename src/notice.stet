@@ -54,8 +54,9 @@ fn subject_on(page: Page, state: App) -> Subject? {
     :crossings => :opened_answer
     :hearings => :hearing(state.hearing_row)
     // A hearing's contestants and their grids don't draw its message, but it's there on return.
-    :roster | :roster_grid => subject_on(state.opener_of(page), state)
-    :entries | :grid => none
+    :roster => subject_on(state.opener_of(page), state)
+    :grid => if state.opener_of(page) is :roster { subject_on(:roster, state) } else { none }
+    :entries => none
   }
 }
 

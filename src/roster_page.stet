@@ -16,7 +16,7 @@ pub fn show(round: Round, edit state: App) {
     filter_controls(edit state)
   }
 
-  if state.name_query != query_before { state.roster_row = 0 }
+  if state.name_query != query_before { state.grid_row = 0 }
 
   rows = state.roster_rows(round)
   whom = if state.roster.alternative is none { "Contestants" } else { "Contestants who have it" }
@@ -26,9 +26,10 @@ pub fn show(round: Round, edit state: App) {
     return ui.panel(title, height: :fill, () => ui.label(reason))
   }
 
-  ui.panel(title, () => standing_table(round, rows, state.is_typing_query, edit state.roster_row))
+  ui.panel(title, () => standing_table(round, rows, state.is_typing_query, edit state.grid_row))
   if not state.is_typing_query and keys.is_open_pressed("grid") {
-    state.open_roster_grid(round, state.roster_row)
+    first_entry = state.roster.alternative.map(heard => heard.entries(round.puzzle)[0])
+    state.open_grid(round, rows.map(standing => standing.contestant), first_entry)
   }
 }
 

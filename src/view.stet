@@ -27,7 +27,7 @@ fn show_page(round: Round, rulings_path: Path?, edit state: App) {
     :entries => entries_page.show(round, edit state)
     :answers => answers_page.show(round, rulings_path, edit state)
     :crossings => crossings_page.show(round, rulings_path, edit state)
-    :grid | :roster_grid => grid_page.show(round, edit state)
+    :grid => grid_page.show(round, edit state)
     :hearings => hearings_page.show(round, rulings_path, edit state)
     :roster => roster_page.show(round, edit state)
   }
@@ -44,7 +44,7 @@ fn trail(round_name: Str, round: Round, state: App, page: Page) -> Text {
     :entries => return round_name
     :answers => round.puzzle.entries[state.entry].title()
     :crossings => spell(state.opened_answer(round).word)
-    :grid | :roster_grid => state.opened_contestant(round).name
+    :grid => state.opened_contestant(round).name
     :hearings => "Hearings"
     :roster => state.roster.alternative?.title(round.puzzle) else "Contestants"
   }
