@@ -1,8 +1,10 @@
 // The first page: the puzzle's entries, and how many grids missed each.
 import extra/term_ui as ui
 import ./app { App }
+import ./filter_bar
 import ./grid { spell }
 import ./keys
+import ./listing { Listing }
 import ./looks { count_cell, grids_text, number_column }
 import ./puzzle { EntryId }
 import ./round { Round }
@@ -12,18 +14,23 @@ pub fn show(round: Round, edit state: App) {
   totals = looks.errors_text(round.total_errors())
   ui.label("{grids_text(round.contestants.size)}, {perfect} perfect. In all: {totals}.")
 
-  listing_before = state.listing
-  if state.is_typing_query {
-    placeholder = "words of a clue or a solution, 17A, across or down"
-    state.is_typing_query = keys.query_input(edit state.listing.query, placeholder)
-  } else {
-    listing_controls(edit state)
-  }
-
-  if state.listing != listing_before { state.entry_row = 0 }
-
+  filter_bar.show(
+    edit state.listing,
+    "words of a clue or a solution, 17A, across or down",
+    edit state.is_typing_query,
+    edit state.entry_row,
+    listing_keys,
+  )
   entry_list(round, edit state)
   if not state.is_typing_query { judging_keys(round, edit state) }
+}
+
+fn listing_keys(edit listing: Listing) {
+  if ui.is_pressed(:char('d'), help: "defensible") {
+    listing.is_defensible_only = not listing.is_defensible_only
+  }
+
+  if ui.is_pressed(:char('s'), help: "sort") { listing.order = listing.order.next() }
 }
 
 fn entry_list(round: Round, edit state: App) {
@@ -45,24 +52,6 @@ fn judging_keys(round: Round, edit state: App) {
   looks.key_names([('h', "hearings"), ('c', "contestants")])
   if ui.is_pressed(:char('h')) { state.open_hearings(round) }
   if ui.is_pressed(:char('c')) { state.open_roster(round, none) }
-}
-
-fn listing_controls(edit state: App) {
-  edit listing = state.listing
-  if listing.is_filtered() {
-    var parts = List<Text>()
-    if not listing.query.is_blank() { parts.push(listing.query) }
-    if listing.is_defensible_only { parts.push("(defensible only)") }
-    ui.label("Filter: {parts.join(" ")}")
-  }
-
-  if ui.is_pressed(:char('/'), help: "filter") { state.is_typing_query = true }
-  if ui.is_pressed(:char('d'), help: "defensible") {
-    listing.is_defensible_only = not listing.is_defensible_only
-  }
-
-  if ui.is_pressed(:char('s'), help: "sort") { listing.order = listing.order.next() }
-  if listing.is_filtered() and ui.is_pressed(:escape, help: "show all") { listing.clear_filters() }
 }
 
 // While a filter is typed, the table leaves it the focus, or Enter couldn't reach it.

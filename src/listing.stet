@@ -17,10 +17,6 @@ pub fn Order.next(self) -> Order { Order.all[(Int(self) + 1) % Order.all.size] }
 
 pub data Listing { query: Text = "", is_defensible_only: Bool = false, order: Order = :missed }
 
-pub fn Listing.is_filtered(self) -> Bool { not @query.is_blank() or @is_defensible_only }
-
-pub fn Listing.clear_filters(edit self) { self = Listing { order: @order } }
-
 // Entries that tie stay in the order of the clues.
 pub fn Listing.entries(self, round: Round) -> List<EntryId> {
   // **No entry that's defensible in some grid is hidden,** unless the query leaves it out.

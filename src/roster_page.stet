@@ -1,6 +1,7 @@
 // All the contestants, or those who have one alternative, with their figures after the rulings.
 import extra/term_ui as ui
 import ./app { App }
+import ./filter_bar
 import ./keys
 import ./looks { count_cell, number_column, word_column }
 import ./roster { Roster, Standing }
@@ -9,14 +10,13 @@ import ./round { Round }
 pub fn show(round: Round, edit state: App) {
   ui.text(totals_text(state.roster))
 
-  query_before = state.name_query
-  if state.is_typing_query {
-    state.is_typing_query = keys.query_input(edit state.name_query, "any part of a name")
-  } else {
-    filter_controls(edit state)
-  }
-
-  if state.name_query != query_before { state.grid_row = 0 }
+  filter_bar.show(
+    edit state.name_query,
+    "any part of a name",
+    edit state.is_typing_query,
+    edit state.grid_row,
+    page_keys: _ => {},
+  )
 
   rows = state.roster_rows(round)
   whom = if state.roster.alternative is none { "Contestants" } else { "Contestants who have it" }
@@ -37,14 +37,6 @@ fn totals_text(listed: Roster) -> Text {
   total = listed.total()
   "In all: {total.wrong.with_commas()} wrong, {total.blank.with_commas()} blank, "
     + "{total.forgiven.with_commas()} forgiven, {listed.perfect_count().with_commas()} perfect."
-}
-
-fn filter_controls(edit state: App) {
-  if ui.is_pressed(:char('/'), help: "filter") { state.is_typing_query = true }
-  if state.name_query.is_blank() { return }
-
-  ui.label("Filter: {state.name_query}")
-  if ui.is_pressed(:escape, help: "show all") { state.name_query = "" }
 }
 
 // While a filter is typed, the table leaves it the focus, or Enter couldn't reach it.
