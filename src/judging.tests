@@ -2,7 +2,6 @@
 import io
 import system { FakeDisk }
 import ./fixture { alternative_of }
-import ./load
 import ./rulings { Ruling, Rulings }
 
 with Fs, Disk, FileInfo, FileControl = FakeDisk.new()
@@ -23,7 +22,7 @@ type Mishap = nothing | file_copied | copy_put_back | file_deleted | line_ends_c
 type Steps = List<(Mishap, Press)> where it.size <= 20
 
 fn rulings_in_file(round: Round) -> Rulings? {
-  if Fs.files.has(path) { load.read_rulings(path, round.puzzle) } else { none }
+  if Fs.files.has(path) { rulings_file.read(path, round.puzzle) } else { none }
 }
 
 fn suffer(mishap: Mishap, edit kept: List<u8>?) {

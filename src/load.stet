@@ -1,4 +1,4 @@
-// Reads a round and its rulings from their files.
+// Reads a round and its word list from their files.
 import io
 import ./clues
 import ./contestant { Contestant, is_marked }
@@ -7,52 +7,52 @@ import ./name_order
 import ./problem { Problem }
 import ./puzzle { Puzzle }
 import ./round { Round }
-import ./rulings { Rulings }
 import ./rulings_text
-import ./shared_file
+import ./text_file { problem_with }
 import ./word_list { WordList }
 
 // Each line names a file, and says what's wrong with it.
 pub data Refusal { lines: List<Text> } where not lines.is_empty()
 
-pub const byte_order_mark = "\u{feff}"
+// Runs `read`, and turns whatever is wrong with its files into a refusal.
+pub fn or_refuse<T: Owned>(read: fn() -> T fails Problem | io.Error | Refusal) -> T fails Refusal {
+  read() catch e {
+    lines: List<Text> = match e {
+      Problem(problem) => [problem.message]
+      io.Error(error) => [error.unquoted()]
+      Refusal(refusal) => refusal.lines
+    }
+
+    fail Refusal { lines }
+  }
+}
 
 pub fn read_round(folder: Path, word_file: Path) -> Round {
   claim if succeeds {
     any read_contestants(_, _) returned loaded { result.contestants == loaded }
   }
 
-  puzzle = parse_file("{folder}/solution.txt", text => Puzzle.new(Grid.parse(text)))
-  entry_clues = parse_file("{folder}/clues.txt", text => clues.parse(text, puzzle.entries))
-  contestants = read_contestants("{folder}/grids", puzzle.solution)
-  Round.new(puzzle, entry_clues, contestants, read_words(word_file))
+  or_refuse(() => {
+    puzzle = parse_file("{folder}/solution.txt", text => Puzzle.new(Grid.parse(text)))
+    entry_clues = parse_file("{folder}/clues.txt", text => clues.parse(text, puzzle.entries))
+    contestants = read_contestants("{folder}/grids", puzzle.solution)
+    Round.new(puzzle, entry_clues, contestants, read_words(word_file))
+  })
 }
 
 fn read_words(path: Path) -> WordList {
-  contents = read_file(path)
+  contents = io.read(path)
 
   // A rulings file would pass for a list, and the results would then have no rulings.
   if word_list.first_line(contents.utf8_lossy()) == rulings_text.heading {
-    fail refusal_of(path, "it's a rulings file, and the word list comes first")
+    fail problem_with(path, "it's a rulings file, and the word list comes first")
   }
 
-  list = parse_contents(path, contents, text => WordList.parse(text))
+  list = text_file.parse(path, contents, text => WordList.parse(text))
 
   // With an empty list, it would seem that no answer deserves a hearing.
-  if list.spellings.is_empty() { fail refusal_of(path, "it has no words") }
+  if list.spellings.is_empty() { fail problem_with(path, "it has no words") }
   list
-}
-
-pub fn read_rulings(path: Path, puzzle: Puzzle) -> Rulings {
-  found = shared_file.read(path) catch e { fail Refusal { lines: [e.unquoted()] } }
-  contents = found else fail Refusal { lines: [io.error(path, :missing).unquoted()] }
-  parse_contents(path, contents, text => rulings_text.parse(text, puzzle))
-}
-
-// The file is created by the first ruling, so until then it's missing.
-pub fn read_rulings_if_any(path: Path, puzzle: Puzzle) -> Rulings {
-  exists = io.exists(path) catch e { fail Refusal { lines: [e.unquoted()] } }
-  if exists { read_rulings(path, puzzle) } else { Rulings.new() }
 }
 
 // Reports every bad grid, and not just the first, so that they can all be mended at once.
@@ -70,8 +70,7 @@ fn read_contestants(folder: Path, solution: Grid) -> List<Contestant> {
     }
   }
 
-  listed_names = io.list_names(folder) catch e { fail Refusal { lines: [e.unquoted()] } }
-  file_names = name_order.sorted(listed_names)
+  file_names = name_order.sorted(io.list_names(folder))
   var contestants = List<Contestant>(), lines = List<Text>()
   for index, file_name in file_names {
     invariant if lines.is_empty() {
@@ -80,7 +79,7 @@ fn read_contestants(folder: Path, solution: Grid) -> List<Contestant> {
     }
 
     if file_name.starts_with(".") { continue }
-    contestant = read_contestant(folder, file_name, solution) catch refusal {
+    contestant = or_refuse(() => read_contestant(folder, file_name, solution)) catch refusal {
       lines += refusal.lines
       continue
     }
@@ -89,7 +88,7 @@ fn read_contestants(folder: Path, solution: Grid) -> List<Contestant> {
   }
 
   if not lines.is_empty() { fail Refusal { lines } }
-  if contestants.is_empty() { fail refusal_of(folder, "it has no grids") }
+  if contestants.is_empty() { fail problem_with(folder, "it has no grids") }
   contestants
 }
 
@@ -102,23 +101,10 @@ fn read_contestant(folder: Path, file_name: Str, solution: Grid) -> Contestant {
 
   // Skipping such a file could lose a contestant, and reading it could count a backup as another.
   name =
-    file_name.strip_suffix(".txt") else fail refusal_of(path, "a grid's name has to end in .txt")
+    file_name.strip_suffix(".txt") else fail problem_with(path, "a grid's name has to end in .txt")
   parse_file(path, text => Contestant.new(name, Grid.parse(text), solution))
 }
 
 fn parse_file<T: Owned>(path: Path, parse: fn(Str) -> T fails Problem) -> T {
-  parse_contents(path, read_file(path), parse)
-}
-
-fn read_file(path: Path) -> List<u8> {
-  io.read(path) catch e { fail Refusal { lines: [e.unquoted()] } }
-}
-
-fn parse_contents<T: Owned>(path: Path, contents: [u8], parse: fn(Str) -> T fails Problem) -> T {
-  text = contents.utf8() else fail refusal_of(path, "it isn't UTF-8 text")
-  parse(text.trim_prefix(byte_order_mark)) catch problem { fail refusal_of(path, problem.message) }
-}
-
-fn refusal_of(path: Path, message: Str) -> Refusal {
-  Refusal { lines: ["{path.display()}: {message}"] }
+  text_file.parse(path, io.read(path), parse)
 }

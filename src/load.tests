@@ -1,4 +1,3 @@
-import file_details
 import ./fixture
 
 with Fs, Disk, FileInfo, FileControl = fixture.disk_with_round()
@@ -82,11 +81,4 @@ test "a failing disk never leaves a contestant out" {
     names = contestant_names() catch _ { return }
     expect names == "Abe Bea Cyd Dov Eli Fay Gus"
   })
-}
-
-test "a link to a rulings file that's out of reach isn't taken for a new file" {
-  file_details.make_symlink("unmounted/rulings.txt", "rulings.txt")
-  expect read_rulings_if_any("rulings.txt", fixture.small_puzzle()) fails Refusal {
-    lines: ["rulings.txt: no such file or folder"],
-  }
 }

@@ -54,14 +54,14 @@ fn run_on_screen(round_name: Str, round: Round, rulings_path: Path?, made: Rulin
 
 fn read_files(options: Options) -> (Round, Rulings) {
   round = load.read_round(options.round.path(), options.words.path())
-  file = options.rulings else return (round, Rulings.new())
+  path = options.rulings?.path() else return (round, Rulings.new())
 
   // A slip in the file's name mustn't send the scorers unrevised figures.
-  made = if options.results {
-    load.read_rulings(file.path(), round.puzzle)
+  made = load.or_refuse(() => if options.results {
+    rulings_file.read(path, round.puzzle)
   } else {
-    load.read_rulings_if_any(file.path(), round.puzzle)
-  }
+    rulings_file.read_if_any(path, round.puzzle)
+  })
 
   (round, made)
 }

@@ -3,6 +3,7 @@ import sim
 import system { FakeDisk }
 import tasks
 import ./fixture { alternative_of, small_puzzle }
+import ./load
 
 with Fs, Disk, FileInfo, FileControl = FakeDisk.new()
 
@@ -14,7 +15,7 @@ fn rule(shown: Rulings, rows: Str, ruling: Ruling) -> Rulings {
   record("rulings.txt", small_puzzle(), shown, alternative_of(rows), ruling)
 }
 
-fn on_disk() -> Rulings { load.read_rulings("rulings.txt", small_puzzle()) }
+fn on_disk() -> Rulings { read("rulings.txt", small_puzzle()) }
 
 test "each ruling is saved as it's made, changed or undone" {
   var shown = Rulings.new()
@@ -128,7 +129,14 @@ test "a save through a link changes the file that it leads to, which needn't exi
   io.make_folders("shared")
   file_details.make_symlink("shared/real.txt", "rulings.txt")
   shown = rule(rule(Rulings.new(), cap, :accepted), cot, :rejected)
-  expect load.read_rulings("shared/real.txt", small_puzzle()) == shown
+  expect read("shared/real.txt", small_puzzle()) == shown
+}
+
+test "a link to a rulings file that's out of reach isn't taken for a new file" {
+  file_details.make_symlink("unmounted/rulings.txt", "rulings.txt")
+  expect load.or_refuse(() => read_if_any("rulings.txt", small_puzzle())) fails load.Refusal {
+    lines: ["rulings.txt: no such file or folder"],
+  }
 }
 
 test "a disk that has no locks can still be used" {
