@@ -1,9 +1,15 @@
-// An alternative apart from any one grid: the wrong letters that are tied together, and their
-// squares.
+// What an alternative is.
+//
+// A wrong letter changes both entries that run through it, and either of those may hold another
+// wrong letter, which changes a third. An *alternative* is all the wrong letters that are tied
+// together in that way, and it *changes* the entries that run through them.
+//
+// ties.stet finds those entries in one grid, and they're all that verdict.stet needs. A ruling has
+// to apply to any grid, so here an alternative is kept as its letters and their squares.
 import ./grid { Grid, Square, spell }
 import ./marking { is_wrong_letter, mark }
 import ./puzzle { EntryId, Puzzle, written_in }
-import ./verdict { changed_entries }
+import ./ties { changed_entries }
 
 pub data Letter { position: Size, char: Char }
 
@@ -33,14 +39,18 @@ pub fn all_in(puzzle: Puzzle, grid: Grid) -> List<Alternative> {
 fn wrong_letters_in(puzzle: Puzzle, grid: Grid, id: EntryId) -> List<Letter> {
   claim every letter in result { has_letter(grid, letter) }
 
-  puzzle.entries[id].positions.filter_map(position => {
-    square = grid.squares[position]
-    if square is :letter(char) and mark(puzzle.solution.squares[position], square) is :wrong {
-      Letter { position, char }
-    } else {
-      none
-    }
-  })
+  puzzle.entries[id].positions.filter_map(
+    position => wrong_letter(puzzle, position, grid.squares[position])
+  )
+}
+
+// Returns what was written in this square, if it's a wrong letter.
+fn wrong_letter(puzzle: Puzzle, position: Size, written: Square) -> Letter? {
+  if written is :letter(char) and mark(puzzle.solution.squares[position], written) is :wrong {
+    Letter { position, char }
+  } else {
+    none
+  }
 }
 
 // Returns what this word alone changes in the solution, or none if it has no wrong letter. Its
@@ -68,10 +78,7 @@ pub fn of_word(puzzle: Puzzle, id: EntryId, word: [Square]) -> Alternative? {
 
   var letters = List<Letter>()
   for index, position in puzzle.entries[id].positions {
-    square = word[index]
-    if square is :letter(char) and mark(puzzle.solution.squares[position], square) is :wrong {
-      letters.push(Letter { position, char })
-    }
+    if wrong_letter(puzzle, position, word[index]) is some(letter) { letters.push(letter) }
   }
 
   if letters.is_empty() { none } else { Alternative { letters } }

@@ -1,10 +1,8 @@
-// Decides whether a contestant's wrong answer deserves a hearing.
-//
-// A wrong letter changes both entries that run through it, and either of those may hold another
-// wrong letter, which changes a third. An *alternative* is all that is tied together in that way.
+// Decides whether a contestant's wrong answer deserves a hearing, by the entries that its
+// alternative changes. alternative.stet says what an alternative is.
 import ./grid { Grid }
-import ./marking { is_wrong_letter, mark }
 import ./puzzle { EntryId, Puzzle, written_in }
+import ./ties { are_tied, is_changed_with, is_closed, tied_entries }
 import ./word_list { WordList, is_in_list }
 
 pub type Verdict =
@@ -42,95 +40,17 @@ pub fn judge(puzzle: Puzzle, words: WordList, grid: Grid, start: EntryId) -> Ver
 
   if tied_entries(puzzle, grid, start).is_empty() { return :no_wrong_letter }
 
-  var changed: List<EntryId> = [start], checked: Size = 0
-  while checked < changed.size {
-    invariant every id in changed { is_changed_with(puzzle, grid, start, id) }
+  // It stops at the first word that isn't listed, since a bad grid can tie every entry together.
+  walked =
+    ties.walk(puzzle, grid, start, stops_at: id => not words.has(puzzle.entries[id].word_in(grid)))
+  if walked.stopped_at is some(id) { return :unlisted(id) }
 
-    // This is why the list is complete once every entry in it has been checked.
-    invariant every id in changed[..checked] {
-      is_listed(puzzle, words, grid, id) and has_all_tied_to(puzzle, grid, id, changed)
-    }
-
-    id = changed[checked]
-    if not words.has(puzzle.entries[id].word_in(grid)) { return :unlisted(id) }
-    add_new(edit changed, tied_entries(puzzle, grid, id))
-    checked += 1
+  prove every id in walked.reached { is_listed(puzzle, words, grid, id) }
+  prove every id in 0..puzzle.entries.size {
+    if is_changed_with(puzzle, grid, start, id) { walked.reached.has(id) }
   }
 
-  :defensible(changed)
-}
-
-// Returns all the entries that the alternative at `start` changes, whether they're listed or not.
-pub fn changed_entries(puzzle: Puzzle, grid: Grid, start: EntryId) -> List<EntryId> {
-  require grid.squares.size == puzzle.solution.squares.size, start < puzzle.entries.size
-
-  claim result.has(start) and is_closed(puzzle, grid, result)
-  claim every id in result {
-    id < puzzle.entries.size and is_changed_with(puzzle, grid, start, id)
-  }
-
-  var changed: List<EntryId> = [start], checked: Size = 0
-  while checked < changed.size {
-    invariant every id in changed { is_changed_with(puzzle, grid, start, id) }
-
-    add_new(edit changed, tied_entries(puzzle, grid, changed[checked]))
-    checked += 1
-  }
-
-  changed
-}
-
-fn add_new(edit ids: List<EntryId>, more: [EntryId]) {
-  claim ids.size >= old ids.size and ids[..old ids.size] == old ids
-  claim every id: EntryId { ids.has(id) == ((old ids).has(id) or more.has(id)) }
-
-  for id in more { ids.push_unique(id) }
-}
-
-// Returns the entries that run through this one's wrong letters, including itself if it has any.
-fn tied_entries(puzzle: Puzzle, grid: Grid, id: EntryId) -> List<EntryId> {
-  require grid.squares.size == puzzle.solution.squares.size, id < puzzle.entries.size
-
-  claim every other in result { are_tied(puzzle, grid, id, other) }
-  claim has_all_tied_to(puzzle, grid, id, result)
-
-  var tied = List<EntryId>()
-  for position in puzzle.entries[id].positions {
-    if mark(puzzle.solution.squares[position], grid.squares[position]) is :wrong {
-      tied.extend(puzzle.entries_at[position])
-    }
-  }
-
-  tied
-}
-
-// Whether the two entries share a square in which the grid has a wrong letter.
-pub spec fn are_tied(puzzle: Puzzle, grid: Grid, a: Int, b: Int) -> Bool {
-  0 <= a < puzzle.entries.size
-    and 0 <= b < puzzle.entries.size
-    and any position in puzzle.entries[a].positions {
-      puzzle.entries[b].positions.has(position)
-        and position < grid.squares.size
-        and is_wrong_letter(puzzle.solution.squares[position], grid.squares[position])
-    }
-}
-
-spec fn has_all_tied_to(puzzle: Puzzle, grid: Grid, id: Int, ids: [EntryId]) -> Bool {
-  every other in 0..puzzle.entries.size {
-    if are_tied(puzzle, grid, id, other) { ids.has(other) }
-  }
-}
-
-// Whether no wrong letter leads from one of these entries to an entry that isn't among them.
-pub spec fn is_closed(puzzle: Puzzle, grid: Grid, ids: [EntryId]) -> Bool {
-  every id in ids { has_all_tied_to(puzzle, grid, id, ids) }
-}
-
-// Whether the alternative at `start` changes the entry `id`: no closed group can leave it out.
-pub spec fn is_changed_with(puzzle: Puzzle, grid: Grid, start: EntryId, id: EntryId) -> Bool {
-  every group: List<EntryId> {
-    if group.has(start) and is_closed(puzzle, grid, group) { group.has(id) }
-  }
+  :defensible(walked.reached)
 }
 
 pub spec fn is_listed(puzzle: Puzzle, words: WordList, grid: Grid, id: EntryId) -> Bool {
