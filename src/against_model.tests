@@ -25,7 +25,7 @@ type Field = List<Slips> where 1 <= it.size <= 8
 type RulingSteps = List<(u8, Ruling)> where it.size <= 12
 
 // A ruling on the answer that one grid has for one entry.
-data AnswerStep { entry: u8, giver: u8, is_on_own_page: Bool, ruling: Ruling }
+data AnswerStep { entry: u8, writer: u8, is_on_own_page: Bool, ruling: Ruling }
 type AnswerSteps = List<AnswerStep> where it.size <= 12
 
 fn grids_of(field: Field) -> List<Text> { field.map(slips => grid_with(slips)) }
@@ -144,7 +144,7 @@ fn check_answer_rulings(grids: [Text], steps: [AnswerStep]) {
   var keys = "", made = Map<Text, Text>()
   for step in steps {
     clue = model.clues[step.entry % model.clues.size]
-    word = clue.word(grids[step.giver % grids.size])
+    word = clue.word(grids[step.writer % grids.size])
     row = model.answers(grids, clue).find(word) else panic("its answer is listed")
     keys += "{to_entry(clue.label)}{home}{down.repeat(row)}"
     if step.is_on_own_page { keys += enter }
@@ -164,9 +164,9 @@ test "the first page has a plain model's figures" (field: Field) {
 test "the pages on the way to a grid have a plain model's figures" (
   field: Field,
   entry: u8,
-  giver: u8,
+  writer: u8,
 ) {
-  check_way_to_grid(grids_of(field), entry % model.clues.size, giver % field.size)
+  check_way_to_grid(grids_of(field), entry % model.clues.size, writer % field.size)
 }
 
 test "every page of an awkward round has the model's figures" {
@@ -196,9 +196,9 @@ test "two accepted answers that cross, and one with a blank, have the model's fi
   check_answer_rulings(
     ["CAPAREBEX", "P_TAREBEN"],
     [
-      AnswerStep { entry: 0, giver: 0, is_on_own_page: false, ruling: :accepted },
-      AnswerStep { entry: 2, giver: 0, is_on_own_page: true, ruling: :accepted },
-      AnswerStep { entry: 0, giver: 1, is_on_own_page: true, ruling: :accepted },
+      AnswerStep { entry: 0, writer: 0, is_on_own_page: false, ruling: :accepted },
+      AnswerStep { entry: 2, writer: 0, is_on_own_page: true, ruling: :accepted },
+      AnswerStep { entry: 0, writer: 1, is_on_own_page: true, ruling: :accepted },
     ],
   )
 }

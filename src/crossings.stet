@@ -1,7 +1,7 @@
 // What an answer did to the words that cross it.
 part proofs/crossings
 
-import ./figures { givers_of, is_true_answer, word_at }
+import ./figures { is_true_answer, word_at, writers_of }
 import ./grid { Square }
 import ./marking { mark }
 import ./puzzle { EntryId, Puzzle }

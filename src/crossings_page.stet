@@ -46,11 +46,11 @@ pub fn show(round: Round, rulings_path: Path?, edit state: App) {
 
 fn answer_label(round: Round, id: EntryId, answer: Answer) {
   word = spell(answer.word)
-  givers = grids_text(answer.attempts.size)
+  grids = grids_text(answer.attempts.size)
   if answer.errors.is_perfect() {
-    ui.label("{word} is correct, and is in {givers}.")
+    ui.label("{word} is correct, and is in {grids}.")
   } else {
-    ui.label("{word} for {spell(round.puzzle.solution_to(id))}, in {givers}.")
+    ui.label("{word} for {spell(round.puzzle.solution_to(id))}, in {grids}.")
   }
 }
 

@@ -9,7 +9,7 @@ import ./session {
   Session, frame_after, screen_after, selection_after, smallest_screen, tall_screen, usual_screen,
 }
 
-test "opening an answer shows what it did to the crossing words, and who gave it" {
+test "opening an answer shows what it did to the crossing words, and who wrote it" {
   expect screen_after([enter, enter]) == [
     "final › 1-Across › CAP",
     "1-Across: Tom, for one",

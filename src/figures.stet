@@ -13,7 +13,7 @@ pub spec fn word_at(puzzle: Puzzle, id: EntryId, grid: Grid) -> [Square] {
 }
 
 // The indexes of the contestants who wrote this word in the entry.
-pub spec fn givers_of(
+pub spec fn writers_of(
   puzzle: Puzzle,
   contestants: [Contestant],
   id: EntryId,
@@ -23,7 +23,7 @@ pub spec fn givers_of(
     .filter(index => word_at(puzzle, id, contestants[index].grid) == word)
 }
 
-// The answer lists just those who gave it, each once, and is flagged for just those grids in which
+// The answer lists just those who wrote it, each once, and is flagged for just those grids in which
 // its alternative is defensible.
 pub spec fn is_true_answer(
   puzzle: Puzzle,
@@ -35,12 +35,12 @@ pub spec fn is_true_answer(
   answer.attempts.size > 0
     and is_permutation(
       answer.attempts.map(attempt => Int(attempt.contestant)),
-      givers_of(puzzle, contestants, id, answer.word),
+      writers_of(puzzle, contestants, id, answer.word),
     )
     and are_errors_in(word_at(puzzle, id, puzzle.solution), answer.word, answer.errors)
     and (every attempt in answer.attempts {
-      contestants.get(attempt.contestant) is some(giver)
-        and (attempt.verdict is :defensible(_)) == is_defensible(puzzle, words, giver.grid, id)
+      contestants.get(attempt.contestant) is some(writer)
+        and (attempt.verdict is :defensible(_)) == is_defensible(puzzle, words, writer.grid, id)
     })
     and answer.defensible_count == contestants.count(
       contestant => word_at(puzzle, id, contestant.grid) == answer.word

@@ -5,11 +5,11 @@ import ./round { Round }
 import ./rulings { Rulings }
 import ./word_list { is_in_list }
 
-// It's listed if every word that the alternative alone makes is in the word list.
-pub data Hearing { alternative: Alternative, is_listed: Bool, grid_count: Size }
+// The words are those that the alternative alone makes in the solution.
+pub data Hearing { alternative: Alternative, are_words_listed: Bool, grid_count: Size }
 
-// Returns each alternative that's in some grid or has a ruling, once. The listed ones come first,
-// and then those that most grids have.
+// Returns each alternative that's in some grid or has a ruling, once. Those whose words are all
+// listed come first, and then those that most grids have.
 pub fn all(round: Round, rulings: Rulings) -> List<Hearing> {
   // **No ruling is lost from the list,** and nor is any grid's alternative.
   claim every ruled, _ in rulings.made { result.any(hearing => hearing.alternative == ruled) }
@@ -50,7 +50,7 @@ fn in_order(round: Round, alternatives: Set<Alternative>) -> List<Hearing> {
   claim every each in alternatives { result.any(hearing => hearing.alternative == each) }
 
   hearings_on(round, alternatives.keys().sorted_by(each => each.reading_order()))
-    .sorted_by(hearing => (not hearing.is_listed, -hearing.grid_count))
+    .sorted_by(hearing => (not hearing.are_words_listed, -hearing.grid_count))
 }
 
 fn hearings_on(round: Round, alternatives: [Alternative]) -> List<Hearing> {
@@ -59,16 +59,18 @@ fn hearings_on(round: Round, alternatives: [Alternative]) -> List<Hearing> {
 
   // Only the grids with an alternative's first letter are searched for it. Searching them all takes
   // minutes in a very large round.
-  var hearings = List<Hearing>(), writers = Map<Letter, List<Size>>()
+  var hearings = List<Hearing>(), grids_by_letter = Map<Letter, List<Size>>()
   for heard in alternatives {
-    invariant every letter, indexes in writers { are_writers_of(round, letter, indexes) }
+    invariant every letter, indexes in grids_by_letter {
+      are_grids_with_letter(round, letter, indexes)
+    }
 
     first = heard.letters[0]
-    if not writers.has(first) { writers[first] = writers_of(round, first) }
+    if not grids_by_letter.has(first) { grids_by_letter[first] = grids_with_letter(round, first) }
     hearings.push(Hearing {
       alternative: heard,
-      is_listed: is_listed(round, heard),
-      grid_count: count_among(round, heard, writers[first]),
+      are_words_listed: are_words_listed(round, heard),
+      grid_count: count_among(round, heard, grids_by_letter[first]),
     })
   }
 
@@ -76,29 +78,29 @@ fn hearings_on(round: Round, alternatives: [Alternative]) -> List<Hearing> {
 }
 
 // Returns indexes into `Round.contestants`.
-fn writers_of(round: Round, letter: Letter) -> List<Size> {
-  claim are_writers_of(round, letter, result)
+fn grids_with_letter(round: Round, letter: Letter) -> List<Size> {
+  claim are_grids_with_letter(round, letter, result)
 
   List
     .filled_by(round.contestants.size, index => Size(index))
     .filter(index => letter.is_in(round.contestants[index].grid))
 }
 
-fn count_among(round: Round, heard: Alternative, writers: [Size]) -> Size {
-  proved require are_writers_of(round, heard.letters[0], writers)
+fn count_among(round: Round, heard: Alternative, candidates: [Size]) -> Size {
+  proved require are_grids_with_letter(round, heard.letters[0], candidates)
   claim result == round.contestants.count(contestant => has_letters(contestant.grid, heard))
 
-  writers.count(index => heard.is_in(round.contestants[index].grid))
+  candidates.count(index => heard.is_in(round.contestants[index].grid))
 }
 
-fn is_listed(round: Round, heard: Alternative) -> Bool {
+fn are_words_listed(round: Round, heard: Alternative) -> Bool {
   claim result == makes_listed_words(round, heard)
 
   alone = heard.alone_in(round.puzzle.solution)
   heard.entries(round.puzzle).all(id => round.words.has(round.puzzle.entries[id].word_in(alone)))
 }
 
-spec fn are_writers_of(round: Round, letter: Letter, indexes: [Size]) -> Bool {
+spec fn are_grids_with_letter(round: Round, letter: Letter, indexes: [Size]) -> Bool {
   indexes == range_list(0, round.contestants.size)
     .filter(index => has_letter(round.contestants[index].grid, letter))
 }
@@ -113,9 +115,13 @@ spec fn makes_listed_words(round: Round, heard: Alternative) -> Bool {
 
 spec fn is_true_hearing(round: Round, hearing: Hearing) -> Bool {
   hearing.grid_count == round.contestants.count(each => has_letters(each.grid, hearing.alternative))
-    and hearing.is_listed == makes_listed_words(round, hearing.alternative)
+    and hearing.are_words_listed == makes_listed_words(round, hearing.alternative)
 }
 
 spec fn may_precede(a: Hearing, b: Hearing) -> Bool {
-  if a.is_listed == b.is_listed { a.grid_count >= b.grid_count } else { a.is_listed }
+  if a.are_words_listed == b.are_words_listed {
+    a.grid_count >= b.grid_count
+  } else {
+    a.are_words_listed
+  }
 }

@@ -41,7 +41,7 @@ fn hearing_table(round: Round, rulings: Rulings, rows: [Hearing], edit selected:
     hearing = rows[row]
     match column {
       0 => ui.label(hearing.alternative.title(round.puzzle))
-      1 if hearing.is_listed => ui.label("yes", style: looks.defensible)
+      1 if hearing.are_words_listed => ui.label("yes", style: looks.defensible)
       1 => ui.label("no", style: looks.muted)
       2 => ui.label("{hearing.grid_count}", align: :right)
       else => looks.ruling_label(rulings.on(hearing.alternative))

@@ -76,7 +76,7 @@ pub fn entry_rows(grids: [Text], is_defensible_only: Bool) -> List<Text> {
     })
 }
 
-pub fn givers(grids: [Text], clue: Clue, word: Str) -> List<Text> {
+pub fn writers(grids: [Text], clue: Clue, word: Str) -> List<Text> {
   grids.filter(grid => clue.word(grid) == word)
 }
 
@@ -84,24 +84,24 @@ pub fn answers(grids: [Text], clue: Clue) -> List<Text> {
   Set.of(grids.map(grid => clue.word(grid)))
     .keys()
     .sorted()
-    .sorted_by(word => -givers(grids, clue, word).size)
+    .sorted_by(word => -writers(grids, clue, word).size)
 }
 
 pub fn preview_line(grids: [Text], clue: Clue) -> Text {
   wrong_grids = grids.filter(grid => wrong_in(grid, clue) > 0)
   word = answers(wrong_grids, clue).first() else return "Nobody wrote a wrong letter here."
-  "Commonest wrong answer: {word}, in {grids_text(givers(grids, clue, word).size)}"
+  "Commonest wrong answer: {word}, in {grids_text(writers(grids, clue, word).size)}"
 }
 
 pub fn answer_line(grids: [Text], clue: Clue, word: Str) -> Text {
-  count = grids_text(givers(grids, clue, word).size)
+  count = grids_text(writers(grids, clue, word).size)
   if word == clue.word(solution) { return "{word} is correct, and is in {count}." }
   "{word} for {clue.word(solution)}, in {count}."
 }
 
 pub fn answer_rows(grids: [Text], clue: Clue, rulings: Map<Text, Text>) -> List<Text> {
   answers(grids, clue).map(word => {
-    given = givers(grids, clue, word)
+    given = writers(grids, clue, word)
     defensible = given.count(grid => is_defensible(grid, clue))
     verdict: Text = if word == clue.word(solution) {
       "correct"
@@ -121,12 +121,12 @@ pub fn answer_rows(grids: [Text], clue: Clue, rulings: Map<Text, Text>) -> List<
 }
 
 pub fn crossing_rows(grids: [Text], clue: Clue, word: Str) -> List<Text> {
-  given = givers(grids, clue, word)
+  given = writers(grids, clue, word)
   clue.positions.filter(at => given[0][at] != solution[at]).flat_map(at => {
     other = clues.first_where(each => each != clue and each.positions.has(at))
       else panic("two entries cross in every square")
     answers(given, other).map(became => {
-      count = givers(given, other, became).size
+      count = writers(given, other, became).size
       listed = if is_listed(became) { "yes" } else { "no" }
       "{other.label} {other.word(solution)} {became} {count} {listed} {other.text}"
     })

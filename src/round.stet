@@ -2,7 +2,7 @@
 part proofs/round
 
 import ./contestant { Contestant, is_marked }
-import ./figures { are_true_answers, givers_of, is_true_answer, is_true_report, word_at }
+import ./figures { are_true_answers, is_true_answer, is_true_report, word_at, writers_of }
 import ./grid { Square }
 import ./marking { Errors, blanks, count_errors, has_shape_of, wrong_letters }
 import ./puzzle { EntryId, Puzzle }
@@ -97,9 +97,9 @@ fn report_on(puzzle: Puzzle, words: WordList, contestants: [Contestant], id: Ent
   proof answers_add_up(puzzle, words, contestants, id, answers)
 
   Report {
-    missed: count_givers(answers, errors => not errors.is_perfect()),
-    wrong: count_givers(answers, errors => errors.wrong > 0),
-    blank: count_givers(answers, errors => errors.blank > 0),
+    missed: count_writers(answers, errors => not errors.is_perfect()),
+    wrong: count_writers(answers, errors => errors.wrong > 0),
+    blank: count_writers(answers, errors => errors.blank > 0),
     defensible: answers.sum(answer => answer.defensible_count),
     answers,
   }
@@ -118,13 +118,13 @@ fn judge_answers(
   prove every index, word in written { word == word_at(puzzle, id, contestants[index].grid) }
   groups = tally.by_frequency(written)
   prove every group in groups {
-    group.writers == givers_of(puzzle, contestants, id, group.word)
+    group.writers == writers_of(puzzle, contestants, id, group.word)
   }
 
   groups.map(group => judge_answer(puzzle, words, contestants, id, group))
 }
 
-fn count_givers(answers: [Answer], matches: fn(Errors) -> Bool) -> Size {
+fn count_writers(answers: [Answer], matches: fn(Errors) -> Bool) -> Size {
   answers.sum(answer => if matches(answer.errors) { answer.attempts.size } else { 0 })
 }
 
@@ -136,7 +136,7 @@ fn judge_answer(
   group: Tally,
 ) -> Answer {
   proved require group.writers.size > 0
-    and group.writers == givers_of(puzzle, contestants, id, group.word)
+    and group.writers == writers_of(puzzle, contestants, id, group.word)
   claim is_true_answer(puzzle, words, contestants, id, result)
 
   // An answer is flagged for just those grids in which its alternative is defensible.

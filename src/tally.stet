@@ -25,7 +25,7 @@ pub fn by_frequency(words: [List<Square>]) -> List<Tally> {
 
   // Nobody is counted twice, no word has two tallies, and none has a tally that nobody wrote.
   claim every tally in result {
-    tally.writers == writers_of(words, tally.word) and tally.writers.size > 0
+    tally.writers == indexes_of(words, tally.word) and tally.writers.size > 0
   }
 
   claim result.all_distinct(tally => tally.word)
@@ -61,6 +61,6 @@ pub fn by_frequency(words: [List<Square>]) -> List<Tally> {
   tallies
 }
 
-pub spec fn writers_of(words: [List<Square>], word: [Square]) -> [Int] {
+pub spec fn indexes_of(words: [List<Square>], word: [Square]) -> [Int] {
   range_list(0, words.size).filter(writer => words[writer] == word)
 }

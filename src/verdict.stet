@@ -25,7 +25,7 @@ pub fn judge(puzzle: Puzzle, words: WordList, grid: Grid, start: EntryId) -> Ver
   claim if result is :defensible(ids) {
     ids.has(start)
       and is_closed(puzzle, grid, ids)
-      and every id in ids { is_listed(puzzle, words, grid, id) }
+      and every id in ids { has_listed_word(puzzle, words, grid, id) }
   }
 
   // The verdict names no entry that the alternative leaves alone.
@@ -35,7 +35,7 @@ pub fn judge(puzzle: Puzzle, words: WordList, grid: Grid, start: EntryId) -> Ver
 
   // An alternative is never refused over a word that's in the list, or that it doesn't change.
   claim if result is :unlisted(id) {
-    not is_listed(puzzle, words, grid, id) and is_changed_with(puzzle, grid, start, id)
+    not has_listed_word(puzzle, words, grid, id) and is_changed_with(puzzle, grid, start, id)
   }
 
   if tied_entries(puzzle, grid, start).is_empty() { return :no_wrong_letter }
@@ -45,7 +45,7 @@ pub fn judge(puzzle: Puzzle, words: WordList, grid: Grid, start: EntryId) -> Ver
     ties.walk(puzzle, grid, start, stops_at: id => not words.has(puzzle.entries[id].word_in(grid)))
   if walked.stopped_at is some(id) { return :unlisted(id) }
 
-  prove every id in walked.reached { is_listed(puzzle, words, grid, id) }
+  prove every id in walked.reached { has_listed_word(puzzle, words, grid, id) }
   prove every id in 0..puzzle.entries.size {
     if is_changed_with(puzzle, grid, start, id) { walked.reached.has(id) }
   }
@@ -53,7 +53,7 @@ pub fn judge(puzzle: Puzzle, words: WordList, grid: Grid, start: EntryId) -> Ver
   :defensible(walked.reached)
 }
 
-pub spec fn is_listed(puzzle: Puzzle, words: WordList, grid: Grid, id: EntryId) -> Bool {
+pub spec fn has_listed_word(puzzle: Puzzle, words: WordList, grid: Grid, id: EntryId) -> Bool {
   id < puzzle.entries.size and is_in_list(words, written_in(puzzle.entries[id], grid))
 }
 
@@ -61,6 +61,6 @@ pub spec fn is_listed(puzzle: Puzzle, words: WordList, grid: Grid, id: EntryId) 
 pub spec fn is_defensible(puzzle: Puzzle, words: WordList, grid: Grid, start: EntryId) -> Bool {
   opaque
   are_tied(puzzle, grid, start, start) and every id in 0..puzzle.entries.size {
-    if is_changed_with(puzzle, grid, start, id) { is_listed(puzzle, words, grid, id) }
+    if is_changed_with(puzzle, grid, start, id) { has_listed_word(puzzle, words, grid, id) }
   }
 }

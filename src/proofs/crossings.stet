@@ -19,12 +19,12 @@ proof fn count_attempts(
   claim written.count(word => word == became) == grids_with(round, id, answer.word, other, became)
 
   spec listed = answer.attempts.map(attempt => Int(attempt.contestant))
-  spec givers = givers_of(round.puzzle, round.contestants, id, answer.word)
+  spec writers = writers_of(round.puzzle, round.contestants, id, answer.word)
   prove written.count(word => word == became) == listed.count(
     index => round.contestants.get(index) is some(each)
       and word_at(round.puzzle, other, each.grid) == became
   )
-  prove written.count(word => word == became) == givers.count(
+  prove written.count(word => word == became) == writers.count(
     index => round.contestants.get(index) is some(each)
       and word_at(round.puzzle, other, each.grid) == became
   )

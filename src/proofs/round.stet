@@ -74,7 +74,7 @@ proof fn shares_of_answer(
   require every contestant in contestants { has_shape_of(puzzle.solution, contestant.grid) }
   claim are_shares(puzzle, contestants, id, answer)
 
-  prove answer.attempts.size == givers_of(puzzle, contestants, id, answer.word).size
+  prove answer.attempts.size == writers_of(puzzle, contestants, id, answer.word).size
 
   differs_only_by_errors(word_at(puzzle, id, puzzle.solution), answer.word)
 }
@@ -85,7 +85,7 @@ proof fn differs_only_by_errors(expected: [Square], given: [Square]) {
   claim (given == expected) == (wrong_letters(expected, given) == 0 and not given.has(:blank))
 }
 
-// If each answer's share counts its own givers who match, the shares count everyone who matches.
+// If each answer's share counts its own writers who match, the shares count everyone who matches.
 proof fn count_by_answer(
   contestants: [Contestant],
   word_of: fn(Contestant) -> [Square],
