@@ -25,3 +25,12 @@ test "a grid of another shape is refused" {
   )
   expect errors_in(text) fails Problem(problem) and problem.message == message
 }
+
+// The claim on `count_errors` implies this, unless `wrong_letters` itself has a slip.
+test "nobody is charged for more wrong letters than they wrote, or for copying the solution" (
+  squares: List<(Square, Square)>,
+) {
+  (expected, given) = (squares.map(pair => pair.0), squares.map(pair => pair.1))
+  expect count_errors(expected, given).wrong <= given.count(square => square is :letter(_))
+  expect count_errors(expected, expected).wrong == 0
+}

@@ -137,15 +137,11 @@ fn judge_answer(
 ) -> Answer {
   proved require group.writers.size > 0
     and group.writers == writers_of(puzzle, contestants, id, group.word)
-  claim is_true_answer(puzzle, words, contestants, id, result)
+  claim result.word == group.word and is_true_answer(puzzle, words, contestants, id, result)
 
-  // An answer is flagged for just those grids in which its alternative is defensible.
-  claim result.word == group.word and result.attempts.size == group.writers.size
-  claim result.defensible_count
-    == result.attempts.count(attempt => attempt.verdict is :defensible(_))
+  // `is_true_answer` only says whether each verdict is defensible. This adds the entries it names.
   claim every attempt in result.attempts {
-    group.writers.has(attempt.contestant)
-      and attempt.verdict == judge(puzzle, words, contestants[attempt.contestant].grid, id)
+    attempt.verdict == judge(puzzle, words, contestants[attempt.contestant].grid, id)
   }
 
   var attempts = group.writers.map(contestant => Attempt {
@@ -159,7 +155,10 @@ fn judge_answer(
   prove attempts.count(attempt => attempt.verdict is :defensible(_)) == contestants.count(
     contestant => word_at(puzzle, id, contestant.grid) == group.word
       and is_defensible(puzzle, words, contestant.grid, id)
-  )
+  ) by {
+    count_defensible_writers(puzzle, words, contestants, id, group.word)
+  }
+
   attempts.sort_by(attempt => attempt.verdict is not :defensible(_))
 
   Answer {

@@ -6,42 +6,27 @@ pub data Tally { word: List<Square>, writers: List<Size> }
 
 // Groups equal words, the most frequent first, and ties in alphabetical order.
 pub fn by_frequency(words: [List<Square>]) -> List<Tally> {
-  // **Everyone is counted once, for the word that they wrote.**
-  claim result.sum(tally => tally.writers.size) == words.size
-  claim every tally in result {
-    every writer in tally.writers { writer < words.size and words[writer] == tally.word }
-  }
-
+  // **Everyone is counted once, for the word that they wrote:** each is in some tally, a tally has
+  // just its word's writers, and no word has two tallies.
   claim every writer in 0..words.size {
     any tally in result { tally.writers.has(writer) }
   }
 
-  // No word is split over two tallies.
-  claim every tally in result {
-    every writer, word in words {
-      if word == tally.word { tally.writers.has(writer) }
-    }
-  }
-
-  // Nobody is counted twice, no word has two tallies, and none has a tally that nobody wrote.
   claim every tally in result {
     tally.writers == indexes_of(words, tally.word) and tally.writers.size > 0
   }
 
   claim result.all_distinct(tally => tally.word)
+
+  // The most frequent comes first.
   claim every j in 0..result.size {
     every i in 0..j { result[i].writers.size >= result[j].writers.size }
   }
 
   var groups = Map<List<Square>, List<Size>>()
   for writer, word in words {
-    invariant groups.entry_list().sum(group => group.value.size) == writer
     invariant every earlier in 0..writer {
       groups.get(words[earlier]) is some(writers) and writers.has(earlier)
-    }
-
-    invariant every key, writers in groups {
-      every earlier in writers { earlier < words.size and words[earlier] == key }
     }
 
     invariant every key, writers in groups {
@@ -52,7 +37,6 @@ pub fn by_frequency(words: [List<Square>]) -> List<Tally> {
   }
 
   var tallies = groups.entry_list().map(group => Tally { word: group.key, writers: group.value })
-  prove tallies.sum(tally => tally.writers.size) == words.size
   prove every writer in 0..words.size {
     any tally in tallies { tally.writers.has(writer) }
   }

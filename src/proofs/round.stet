@@ -1,4 +1,4 @@
-// Why adding up an entry's answers gives the same figures as counting its grids.
+// Why counting among an entry's answers gives the same figures as counting its grids.
 part of round
 
 proof fn answers_add_up(
@@ -105,4 +105,19 @@ proof fn count_by_answer(
   if answers.size > 0 {
     count_by_answer(contestants, word_of, answers[..answers.size - 1], matches, share)
   }
+}
+
+// Counting among a word's writers is the same as counting among all the grids that have it.
+proof fn count_defensible_writers(
+  puzzle: Puzzle,
+  words: WordList,
+  contestants: [Contestant],
+  id: EntryId,
+  word: [Square],
+) {
+  claim writers_of(puzzle, contestants, id, word)
+      .count(index => is_defensible(puzzle, words, contestants[index].grid, id))
+    == contestants.count(
+      each => word_at(puzzle, id, each.grid) == word and is_defensible(puzzle, words, each.grid, id)
+    )
 }
