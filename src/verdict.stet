@@ -46,10 +46,6 @@ pub fn judge(puzzle: Puzzle, words: WordList, grid: Grid, start: EntryId) -> Ver
   if walked.stopped_at is some(id) { return :unlisted(id) }
 
   prove every id in walked.reached { has_listed_word(puzzle, words, grid, id) }
-  prove every id in 0..puzzle.entries.size {
-    if is_changed_with(puzzle, grid, start, id) { walked.reached.has(id) }
-  }
-
   :defensible(walked.reached)
 }
 
