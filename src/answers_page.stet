@@ -1,4 +1,4 @@
-// The second page: the answers that were given to one clue, by frequency.
+// The answers that were given to one clue, by frequency.
 import extra/term_ui as ui
 import ./app { App }
 import ./grid { spell }

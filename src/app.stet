@@ -9,7 +9,8 @@ import ./roster { Roster, Standing }
 import ./round { Answer, Round }
 import ./rulings { Ruling, Rulings }
 
-// `App.opener_of` says which page each is opened from.
+// `crossings` is an answer's own page, and `roster` a list of contestants. `App.opener_of` says
+// which page each is opened from.
 pub type Page = entries | answers | crossings | grid | hearings | roster
 
 // The list that a grid was opened from, which n and p step through.

@@ -1,4 +1,4 @@
-// The third page: what one answer did to the crossing words, and the grids that have it.
+// An answer's own page: what it did to the crossing words, and the grids that have it.
 import extra/term_ui as ui
 import ./app { App }
 import ./crossings { Crossing }

@@ -22,6 +22,7 @@ pub fn show(round_name: Str, round: Round, rulings_path: Path?, edit state: App)
   ui.key_help()
 }
 
+// Draws the open page, and handles its keys.
 fn show_page(round: Round, rulings_path: Path?, edit state: App) {
   match state.page {
     :entries => entries_page.show(round, edit state)

@@ -1,4 +1,4 @@
-// The words that the judges accept.
+// The word list, which decides what counts as a word.
 import unicode
 import ./grid { Square, capital, spell }
 import ./problem { Problem }
