@@ -34,7 +34,6 @@
 - In grids/, a name that doesn't end in .txt is refused, unless it begins with a dot. All the bad grids are
   reported together.
 - A round with no grids is refused, and so is a word list with no words.
-- The round and the word list are read once, so a corrected grid shows only after a restart.
 
 ### Words
 - Accents count in grids and in the word list: a listed CAFÉ doesn't make CAFE a word. Nor does CO₂ make CO
@@ -67,9 +66,8 @@
   else on the first that it missed. If it was opened by name and missed none, all the entries are listed.
 - After `n` or `p` in a grid, going back selects the grid that was shown last.
 - An alternative that's listed only for its ruling stays after `u`, until the hearings are opened again.
-- The pages need a screen of 60 by 16 or more. Above a table, a clue is cut to four rows, or fewer if a
-  message needs the room, and it can be read whole beside a grid. Where the list of answers is short of
-  width, its headings are shortened.
+- Above a table, a clue is cut to four rows, or fewer if a message needs the room, and it can be read whole
+  beside a grid. Where the list of answers is short of width, its headings are shortened.
 
 ### Messages
 - A message stays until another answer or alternative is selected, the page is left, or `a`, `r` or `u`

@@ -1,7 +1,8 @@
 import server/scenarios { CommandResult, run_command }
-import ./keyboard { end }
+import ./keyboard { end, enter, left }
 import ./sample {
-  operands, refusal, results, results_with_gel, rule, solution, with_sample, write_grid,
+  key_names, open, operands, press, quit, refusal, results, results_with_gel, rule, solution,
+  with_sample, write_grid,
 }
 
 test "the results are printed with no terminal" with scenarios {
@@ -34,5 +35,15 @@ test "a grid is perfect by a larger alternative, though one of its answers is re
     printed = results()
     expect printed.has("Farid Aziz,0,0,2,yes") and printed.has("Ben Ortiz,1,0,0,no")
     expect printed.count(line => line.ends_with("yes")) == 4
+  })
+}
+
+test "the README's walk through the sample runs as it's shown" with scenarios {
+  with_sample(() => {
+    app = open()
+    expect press(app, enter.repeat(3))[0] == "round › 19-Across › GEL › Ben Ortiz"
+    expect press(app, "{left}a").has("{key_names} Ruling: accepted")
+    quit(app)
+    expect run_command("{operands} --results") == CommandResult { stdout: results_with_gel }
   })
 }
